@@ -67,3 +67,12 @@ pub spec fn Book.supply(self, price: Int) -> Int {
 pub spec fn Book.volume(self, price: Int) -> Int { min(@demand(price), @supply(price)) }
 
 pub spec fn Book.imbalance(self, price: Int) -> Int { @demand(price) - @supply(price) }
+
+// A higher price never adds a buyer, or loses a seller.
+pub proof fn Book.curves_are_monotonic(self) {
+  claim every low: Int, high: Int {
+    if low <= high {
+      0 <= @demand(high) <= @demand(low) and 0 <= @supply(low) <= @supply(high)
+    }
+  }
+}
