@@ -1,5 +1,6 @@
 // Small generated books, and a slow version of the spec's rules to compare the program with.
 import ./book { Book, Side }
+import ./listing { Listing, Price, PriceOrZero, Terms }
 
 // With so few prices and sizes, ties are common.
 pub type SmallPrice = Int where 1 <= it <= 8
@@ -43,4 +44,12 @@ pub fn most_volume(orders: [PlainOrder]) -> List<Level> {
 
 pub fn least_imbalance(levels: [Level]) -> List<Level> {
   levels.filter(level => levels.all(other => other.imbalance.abs() >= level.imbalance.abs()))
+}
+
+pub fn terms(tick: Price, collar_low: PriceOrZero, collar_high: Price) -> Terms {
+  Terms { symbol: "ACME", tick, collar_low, collar_high, previous_close: 1 }
+}
+
+pub fn listed(tick: Price, collar_low: PriceOrZero, collar_high: Price) -> Listing {
+  Listing.of(terms(tick, collar_low, collar_high)) else panic("the collar holds no tick")
 }

@@ -1,0 +1,93 @@
+// A symbol's tick and collar, and the conversions between its prices and whole ticks.
+import ./best_prices { Span }
+import ./book { Ticks }
+
+pub type Amount = Decimal(6)
+pub type Price = Amount where 0 < it <= 10_000_000_000
+pub type PriceOrZero = Amount where 0 <= it <= 10_000_000_000
+
+// A reference has two more places than a price, so it can lie exactly between any two ticks.
+pub type FineAmount = Decimal(8)
+pub type Reference = FineAmount where 0 <= it <= 10_000_000_000
+
+// A row of the symbols file. The collar includes its bounds, which needn't be whole ticks.
+pub data Terms {
+  symbol: Text,
+  tick: Price,
+  collar_low: PriceOrZero,
+  collar_high: Price,
+  previous_close: Price,
+}
+
+pub type Listing { pub readonly terms: Terms, pub readonly collar: Span }
+  claim every ticks: Ticks {
+    (@collar.low <= ticks <= @collar.high) == @terms.allows(ticks * @terms.tick.units)
+  }
+
+pub spec fn Terms.allows(self, units: Int) -> Bool {
+  @collar_low.units <= units <= @collar_high.units
+}
+
+// Returns none if no whole tick lies inside the collar.
+pub fn Listing.of(take terms: Terms) -> Listing? {
+  claim if result is some(listing) { listing.terms == old terms }
+  claim if result is none {
+    every ticks: Ticks { not (old terms).allows(ticks * (old terms).tick.units) }
+  }
+
+  low = max(terms.collar_low.units.ceil_div(terms.tick.units), 1)
+  high = terms.collar_high.units / terms.tick.units
+  if low > high { return none }
+  Listing { terms, collar: Span { low, high } }
+}
+
+// Returns none if the price isn't a whole tick.
+pub fn Listing.ticks_in(self, price: Price) -> Ticks? {
+  claim match result {
+    some(ticks) => ticks * @terms.tick.units == price.units
+    none => price.units % @terms.tick.units != 0
+  }
+
+  if price.units % @terms.tick.units != 0 { return none }
+  price.units / @terms.tick.units
+}
+
+pub fn Listing.price_at(self, ticks: Ticks) -> Price {
+  require @collar.low <= ticks <= @collar.high
+  claim result.units == ticks * @terms.tick.units
+
+  @terms.tick * ticks
+}
+
+// How far a tick is from a reference, in the reference's units.
+pub spec fn Listing.distance(self, ticks: Int, reference: Reference) -> Int {
+  (ticks * @terms.tick.units * 100 - reference.units).abs()
+}
+
+// Returns the tick in `span` that's nearest the reference, or the lower of two that are as near.
+pub fn Listing.nearest(self, span: Span, reference: Reference) -> Ticks {
+  claim span.low <= result <= span.high
+  claim every lower in span.low..result {
+    @distance(result, reference) < @distance(lower, reference)
+  }
+
+  claim every higher in result..=span.high {
+    @distance(result, reference) <= @distance(higher, reference)
+  }
+
+  tick = @terms.tick.units * 100
+  below = reference.units / tick
+  rounded = if reference.units % tick * 2 > tick { below + 1 } else { below }
+  rounded.clamp(span.low, span.high)
+}
+
+// Writes a price with as many decimal places as the tick has.
+pub fn Listing.price_text(self, price: Price) -> Text {
+  (_, tick_digits) = @terms.tick.text().without_trailing_zeros().cut('.')
+  (whole, digits) = price.text().cut('.')
+  if tick_digits is some(shown) and digits is some(all) {
+    "{whole}.{all.first_bytes(shown.size)}"
+  } else {
+    whole
+  }
+}
