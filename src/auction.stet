@@ -1,0 +1,101 @@
+// The uncrossing rules, which choose one symbol's opening price.
+import ./best_prices { Span, beats }
+import ./book { Book, Ticks }
+import ./listing { Listing, Price, Reference }
+
+pub type Rule = volume | imbalance | reference | collar
+
+pub data Opening { price: Price, volume: Int, imbalance: Int, rule: Rule }
+
+pub type Outcome =
+  | opened(Opening)
+  | no_cross        // Nothing trades at any price.
+  | outside_collar  // Orders cross, but nothing trades at a price inside the collar.
+  | tied            // It takes a reference to choose, and none was given.
+
+pub fn uncross(listing: Listing, book: Book, reference: Reference?) -> Outcome {
+  spec collar = listing.collar
+
+  // The price is a whole tick inside the collar, and the figures beside it are that price's.
+  claim if result is :opened(opening) {
+    listing.terms.collar_low <= opening.price <= listing.terms.collar_high
+      and opening.price.units == ticks_of(listing, opening) * listing.terms.tick.units
+      and opening.volume == book.volume(ticks_of(listing, opening))
+      and opening.imbalance == book.imbalance(ticks_of(listing, opening))
+  }
+
+  // Something trades, and no other price in the collar would have done better.
+  claim if result is :opened(opening) {
+    opening.volume > 0 and every other in collar.low..=collar.high {
+      book.volume(other) <= opening.volume and not beats(book, other, ticks_of(listing, opening))
+    }
+  }
+
+  // Of the best prices in the collar, it's the nearest to the reference, or the lower of two.
+  claim if result is :opened(opening) {
+    every other in collar.low..=collar.high {
+      if is_best(book, other) and other != ticks_of(listing, opening) {
+        reference is some(target)
+          and is_preferred(listing, target, ticks_of(listing, opening), other)
+      }
+    }
+  }
+
+  // A symbol is unopened exactly when nothing can trade inside its collar.
+  claim (result is :no_cross) == every price: Ticks { book.volume(price) == 0 }
+  claim (result is :no_cross | :outside_collar)
+    == every price in collar.low..=collar.high { book.volume(price) == 0 }
+
+  // A reference settles every tie.
+  claim if result is :tied { reference is none }
+
+  proof book.curves_are_monotonic()
+
+  best = best_prices.find(book)
+  if book.cross_at(best.low).volume == 0 { return :no_cross }
+
+  allowed = Span { low: clamped(best.low, listing), high: clamped(best.high, listing) }
+  if book.cross_at(allowed.low).volume == 0 { return :outside_collar }
+
+  // If clamping leaves one price, no reference could change it.
+  if allowed.low == allowed.high {
+    rule = if allowed == best { rule_for_sole_best(book, best.low) } else { :collar }
+    return :opened(opening_at(listing, book, allowed.low, rule))
+  }
+
+  target = reference else return :tied
+  nearest = listing.nearest(best, target)
+  price = clamped(nearest, listing)
+  :opened(opening_at(listing, book, price, if price == nearest { :reference } else { :collar }))
+}
+
+fn clamped(price: Ticks, listing: Listing) -> Ticks {
+  price.clamp(listing.collar.low, listing.collar.high)
+}
+
+// The prices with the most volume form one run, so a price has a rival only if a neighbor is one.
+fn rule_for_sole_best(book: Book, price: Ticks) -> Rule {
+  volume = book.cross_at(price).volume
+  has_rival = [price - 1, price + 1].any(
+    next => Ticks.of(next) is some(rival) and book.cross_at(rival).volume == volume
+  )
+  if has_rival { :imbalance } else { :volume }
+}
+
+fn opening_at(listing: Listing, book: Book, price: Ticks, rule: Rule) -> Opening {
+  cross = book.cross_at(price)
+  Opening { price: listing.price_at(price), volume: cross.volume, imbalance: cross.imbalance, rule }
+}
+
+spec fn ticks_of(listing: Listing, opening: Opening) -> Int {
+  opening.price.units / listing.terms.tick.units
+}
+
+spec fn is_best(book: Book, price: Int) -> Bool {
+  every other: Ticks { not beats(book, other, price) }
+}
+
+spec fn is_preferred(listing: Listing, reference: Reference, price: Int, other: Int) -> Bool {
+  listing.distance(price, reference) < listing.distance(other, reference)
+    or (listing.distance(price, reference) == listing.distance(other, reference) and price < other)
+}

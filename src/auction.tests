@@ -1,0 +1,89 @@
+import ./listing { Amount, FineAmount }
+import ./plain { PlainOrder, SmallPrice, book_of, buy, listed, sell }
+
+// The tick is 1, and the collar is from 3 to 6.
+fn outcome(orders: [PlainOrder], reference: Reference? = none) -> Outcome {
+  uncross(listed(1, 3, 6), book_of(orders), reference)
+}
+
+fn opened(price: Price, volume: Int, imbalance: Int, rule: Rule) -> Outcome {
+  :opened(Opening { price, volume, imbalance, rule })
+}
+
+test "volume and then imbalance decide without a reference" {
+  expect outcome([buy(3, 4), sell(2, 4)]) == opened(4, 2, 1, :volume)
+  expect outcome([buy(2, 5), buy(1, 4), sell(2, 3)]) == opened(5, 2, 0, :imbalance)
+}
+
+test "a tie goes to the price nearest the reference, and to the lower of two" {
+  orders = [buy(2, 6), sell(2, 4)]
+  expect outcome(orders) == :tied
+  expect outcome(orders, 5.51) == opened(6, 2, 0, :reference)
+  expect outcome(orders, 5.5) == opened(5, 2, 0, :reference)
+  expect outcome(orders, 1) == opened(4, 2, 0, :reference)
+}
+
+test "the nearest tied price is clamped into the collar" {
+  orders = [buy(2, none), sell(2, none)]
+  expect outcome(orders, 0) == opened(3, 2, 0, :collar)
+  expect outcome(orders, 10_000_000_000) == opened(6, 2, 0, :collar)
+}
+
+test "a best price outside the collar opens at the edge, with the edge's figures" {
+  expect outcome([buy(3, 8), sell(1, 4), sell(2, 7)]) == opened(6, 1, 2, :collar)
+  expect outcome([sell(3, 1), buy(1, 5), buy(2, 1)]) == opened(3, 1, -2, :collar)
+}
+
+test "a symbol stays unopened if nothing can trade" {
+  expect outcome([]) == :no_cross
+  expect outcome([buy(1, none)]) == :no_cross
+  expect outcome([buy(1, 4), sell(1, 5)], 4) == :no_cross
+  expect outcome([buy(1, 8), sell(1, 7)], 4) == :outside_collar
+}
+
+// The spec's steps, in its order, over every price. The tick is 0.05.
+fn by_the_spec(orders: [PlainOrder], low: Int, high: Int, reference_cents: Int) -> Outcome {
+  by_volume = plain.most_volume(orders)
+  if by_volume[0].volume == 0 { return :no_cross }
+
+  tied = plain.least_imbalance(by_volume).map(level => level.price)
+  nearest = tied.sorted_by(price => ((price * 5 - reference_cents).abs(), price))[0]
+  level = plain.level_at(orders, nearest.clamp(low, high))
+  if level.volume == 0 { return :outside_collar }
+
+  rule: Rule = if level.price != nearest {
+    :collar
+  } else if by_volume.size == 1 {
+    :volume
+  } else if tied.size == 1 {
+    :imbalance
+  } else if tied.count(price => low <= price <= high) == 1 {
+    :collar
+  } else {
+    :reference
+  }
+
+  opened(Amount.units(level.price * 50_000), level.volume, level.imbalance, rule)
+}
+
+type SmallCents = Int where 0 <= it <= 60
+
+test "it agrees with following the spec step by step" (
+  orders: List<PlainOrder>,
+  bound: SmallPrice,
+  other_bound: SmallPrice,
+  reference_cents: SmallCents,
+) {
+  (low, high) = (min(bound, other_bound), max(bound, other_bound))
+  listing = listed(0.05, Amount.units(low * 50_000), Amount.units(high * 50_000))
+  expected = by_the_spec(orders, low, high, reference_cents)
+  reference = FineAmount.units(reference_cents * 1_000_000)
+  expect uncross(listing, book_of(orders), reference) == expected
+
+  // A reference is only asked for when it could move the price.
+  if by_the_spec(orders, low, high, 0) == by_the_spec(orders, low, high, 60) {
+    expect uncross(listing, book_of(orders), none) == expected
+  } else {
+    expect uncross(listing, book_of(orders), none) == :tied
+  }
+}
