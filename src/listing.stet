@@ -1,4 +1,5 @@
 // A symbol's tick and collar, and the conversions between its prices and whole ticks.
+import csv
 import ./best_prices { Span }
 import ./book { Ticks }
 
@@ -18,6 +19,8 @@ pub data Terms {
   collar_high: Price,
   previous_close: Price,
 }
+
+pub Terms is csv.Csv
 
 pub type Listing { pub readonly terms: Terms, pub readonly collar: Span }
   claim every ticks: Ticks {

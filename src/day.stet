@@ -1,0 +1,94 @@
+// A day's symbols and their orders, read from CSV files.
+import csv
+import io
+import system
+import ./book { Book, Quantity, Side, Ticks }
+import ./listing { Amount, Listing, Price, Terms }
+
+pub data Auction { listing: Listing, book: Book }
+
+// The auctions are in the order of the symbols file.
+pub type Day { pub readonly auctions: Map<Text, Auction> = Map() }
+
+// The price is a limit, or the word "market". An empty one is refused, since a limit that was lost
+// would otherwise trade at any price.
+data OrderRow { symbol: Text, side: Side, price: Text, quantity: Quantity }
+
+OrderRow is csv.Csv
+
+pub table Problem | message: Str {
+  no_symbol       | "the symbol is empty"
+  repeated_symbol | "the symbol is already listed"
+  empty_collar    | "no whole tick lies inside the collar"
+  unknown_symbol  | "the symbol isn't in the symbols file"
+  bad_price       | "the price must be market, or above 0 and at most 10000000000, with up to 6 decimal places"
+  off_tick        | "the price isn't a whole tick"
+  too_many_shares | "this side's quantities add up to more than 9223372036854775807"
+}
+
+// The message names the file, and the line if there is one.
+pub data BadInput { message: Text }
+
+pub fn Day.read(symbols: Path, orders: [Path]) -> Day {
+  var day = Day {}
+  each_row<Terms>(symbols, terms => day.add_symbol(terms))
+  for file in orders { each_row<OrderRow>(file, row => day.add_order(row)) }
+  day
+}
+
+fn Day.add_symbol(edit self, terms: Terms) {
+  if terms.symbol.is_empty() { fail Problem.no_symbol }
+  if @auctions.has(terms.symbol) { fail Problem.repeated_symbol }
+  listing = Listing.of(terms) else fail Problem.empty_collar
+  @auctions[terms.symbol] = Auction { listing, book: Book.new() }
+}
+
+fn Day.add_order(edit self, row: OrderRow) {
+  edit auction = @auctions.get(row.symbol) else fail Problem.unknown_symbol
+  limit = read_limit(auction.listing, row.price)
+  auction.book.add(row.side, limit, row.quantity) catch _ { fail Problem.too_many_shares }
+}
+
+// Returns none for a market order.
+fn read_limit(listing: Listing, text: Str) -> Ticks? {
+  if text == "market" { return none }
+  amount = Amount.read(text) else fail Problem.bad_price
+  price = Price.of(amount) else fail Problem.bad_price
+  listing.ticks_in(price) else fail Problem.off_tick
+}
+
+fn each_row<T: csv.Csv + Owned>(file: Path, handle: fn(T) fails Problem) {
+  var rows = csv.named_line_reader(',')
+  io.reader(file).each_line(line => {
+    match rows.add_line(line) {
+      :row => {
+        row = rows.decode<T>() catch e { fail bad_line(file, rows.line, cell_problem(e)) }
+        handle(row) catch problem { fail bad_line(file, rows.line, problem.message) }
+      }
+      :need_input => {}
+      :invalid(kind) => fail bad_line(file, rows.error_line(), kind.message().text())
+    }
+  }) catch io.Error(e) {
+    fail BadInput { message: e.unquoted() }
+  }
+
+  if rows.end() is :invalid(kind) {
+    fail bad_line(file, rows.error_line(), kind.message().text())
+  }
+
+  // A file that's empty, or whose only row was taken for its header, has had no row to check.
+  for column in csv.column_names<T>() {
+    if not rows.names.has(column) {
+      fail BadInput { message: "{file}: the header has no column named {column}" }
+    }
+  }
+}
+
+fn bad_line(file: Path, line: Int, message: Str) -> BadInput {
+  BadInput { message: "{file}: line {line}: {message}" }
+}
+
+fn cell_problem(error: csv.RecordError) -> Text {
+  hint = if error.hint.is_empty() { "" } else { " ({error.hint})" }
+  "{error.column}: {error.message.text()}{hint}"
+}

@@ -1,0 +1,83 @@
+import system { FakeDisk }
+import ./book { Order, max_ticks }
+
+with Fs, Disk = FakeDisk.new()
+
+const symbols_header = "symbol,tick,collar_low,collar_high,previous_close\n"
+const acme = "ACME,0.05,9,11,10\n"
+const orders_header = "symbol,side,price,quantity\n"
+
+fn read(symbols: Str, orders: Str) -> Day {
+  io.save("symbols", symbols_header + symbols) catch _ { panic("the fake disk failed") }
+  io.save("orders", orders) catch _ { panic("the fake disk failed") }
+  Day.read("symbols", ["orders"])
+}
+
+fn refusal(symbols: Str, orders: Str) -> Text {
+  _ = read(symbols, orders) catch e { return e.message }
+  "accepted"
+}
+
+fn order_refusal(row: Str) -> Text { refusal(acme, orders_header + row) }
+
+test "orders go to their symbol's book, in ticks" {
+  day = read(
+    "ZINC,1,1,9,5\n" + acme,
+    orders_header + "ACME,buy,10.05,30\nZINC,sell,market,7\nACME,buy,market,2\n",
+  )
+
+  expect day.auctions.keys() == ["ZINC", "ACME"]
+  expect day.auctions.values().map(auction => auction.book.buys)
+    == [[], [Order { limit: 201, quantity: 30 }, Order { limit: max_ticks, quantity: 2 }]]
+  expect day.auctions.values().map(auction => auction.book.sells)
+    == [[Order { limit: 1, quantity: 7 }], []]
+}
+
+test "columns are found by name, and others are ignored" {
+  day = read(acme, "\u{feff}id,quantity,price,side,symbol\r\n\r\n\"a,1\",30,10,sell,ACME")
+  expect day.auctions.values()[0].book.sells == [Order { limit: 200, quantity: 30 }]
+}
+
+test "a bad symbol is refused with its line" {
+  expect refusal(acme + acme, orders_header) == "symbols: line 3: the symbol is already listed"
+  expect refusal(",1,1,9,5", orders_header) == "symbols: line 2: the symbol is empty"
+  expect refusal("A,1,9,1,5", orders_header)
+    == "symbols: line 2: no whole tick lies inside the collar"
+  expect refusal("A,0,1,9,5", orders_header)
+    == "symbols: line 2: tick: must be more than 0 and at most 10000000000"
+}
+
+test "a bad order is refused with its line" {
+  expect order_refusal("ZINC,buy,10,1") == "orders: line 2: the symbol isn't in the symbols file"
+  expect order_refusal("ACME,buy,10.01,1") == "orders: line 2: the price isn't a whole tick"
+  expect order_refusal("ACME,buy,{each("", "0", "-1", "nan", "10.0000001", "10000000001")},1")
+    == "orders: line 2: {Problem.bad_price.message}"
+  expect order_refusal("ACME,buy,10,{Int.max_value()}\nACME,buy,10,1")
+    == "orders: line 3: {Problem.too_many_shares.message}"
+}
+
+test "a row that doesn't fit its columns is refused" {
+  expect order_refusal("ACME,hold,10,1")
+    == "orders: line 2: side: must be one of the allowed values (buy, sell)"
+  expect order_refusal("ACME,buy,10,0") == "orders: line 2: quantity: must be at least 1"
+  expect order_refusal("ACME,buy,10")
+    == "orders: line 2: a row has a different number of cells than the header"
+  expect order_refusal("ACME,buy,10,\"1") == "orders: line 2: a quote isn't closed"
+}
+
+test "a file without its header is refused" {
+  expect refusal(acme, each("", "ACME,buy,10,1\n"))
+    == "orders: the header has no column named symbol"
+}
+
+test "a missing file is refused" {
+  expect Day.read("nowhere", []) fails BadInput { message: "nowhere: no such file or folder" }
+}
+
+test "a damaged file is read or refused, and never panics" (position: u16, new_byte: u8?) {
+  var orders = (orders_header + "ACME,buy,10.05,30\n\"ACME\",sell,market,7\n").into_bytes()
+  index = Int(position) % orders.size
+  if new_byte is some(byte) { orders[index] = byte } else { orders.truncate(index) }
+  outcome = refusal(acme, orders.utf8_lossy())
+  expect outcome == "accepted" or outcome.starts_with("orders: ")
+}
