@@ -1,0 +1,69 @@
+"""The fair-value model: a linear fit for each symbol. It answers the port in fair_value.stet.
+
+    reference = intercept + close * previous_close + pressure * (buys - sells) / (buys + sells)
+
+The model file is a JSON object that gives those three coefficients for each symbol.
+"""
+from __future__ import annotations
+
+import hashlib
+import json
+import math
+from dataclasses import dataclass, fields
+
+from stet import Features
+
+
+@dataclass(frozen=True)
+class Coefficients:
+    intercept: float
+    close: float
+    pressure: float
+
+    @staticmethod
+    def read(symbol: str, entry: object) -> Coefficients:
+        names = [field.name for field in fields(Coefficients)]
+        if not isinstance(entry, dict) or entry.keys() != set(names):
+            raise ValueError(f"{symbol} must have exactly these coefficients: {', '.join(names)}")
+        for name, value in entry.items():
+            if not isinstance(value, float) or not math.isfinite(value):
+                raise ValueError(f"{symbol}'s {name} must be a finite number")
+        return Coefficients(**entry)
+
+
+def without_repeats(pairs: list[tuple[str, object]]) -> dict[str, object]:
+    """Builds a JSON object. Left to itself, json would keep the last of two fits for a symbol."""
+    members = {}
+    for name, value in pairs:
+        if name in members:
+            raise ValueError(f"{name} appears twice")
+        members[name] = value
+    return members
+
+
+class Model:
+    """Never changes once it's loaded, so any thread may use it, and a reload loses nothing."""
+
+    def __init__(self, coefficients: dict[str, Coefficients]):
+        self.coefficients = coefficients
+
+    @staticmethod
+    def load(file: str, sha256: str) -> Model:
+        with open(file, "rb") as source:
+            contents = source.read()
+        if hashlib.sha256(contents).hexdigest() != sha256:
+            raise ValueError("the model file has changed since the replay began")
+
+        entries = json.loads(contents, parse_int=float, object_pairs_hook=without_repeats)
+        if not isinstance(entries, dict):
+            raise ValueError("the model must be a JSON object with a member for each symbol")
+        return Model({symbol: Coefficients.read(symbol, entry) for symbol, entry in entries.items()})
+
+    def reference_price(self, symbol: str, features: Features) -> float:
+        fit = self.coefficients.get(symbol)
+        if fit is None:
+            raise LookupError("the model file has no coefficients for this symbol")
+
+        total = features.buy_quantity + features.sell_quantity
+        pressure = (features.buy_quantity - features.sell_quantity) / total if total else 0.0
+        return fit.intercept + fit.close * features.previous_close + fit.pressure * pressure

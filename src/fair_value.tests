@@ -1,0 +1,53 @@
+// These tests call the real Python, in its sandbox.
+import codec
+import sha256
+
+const models: [(Str, [u8])] = embed "../testdata/models/"
+
+fn digest_of(name: Str) -> Text {
+  (_, contents) = models.first_where(model => model.0 == name) else panic("there's no such model")
+  codec.hex(sha256.sha256(contents))
+}
+
+fn good_model() -> Model {
+  Model.load(grants.readable("testdata/models/good.json"), digest_of("good.json"))
+}
+
+fn features(buy_quantity: Int, sell_quantity: Int) -> Features {
+  Features { previous_close: 10.0, buy_quantity, sell_quantity }
+}
+
+test "the reference leans toward the heavier side" {
+  model = good_model()
+  expect model.reference_price("ACME", features(300, 100)) == :ok(10.625)
+  expect model.reference_price("ACME", features(100, 300)) == :ok(10.375)
+  expect model.reference_price("ACME", features(0, 0)) == :ok(10.5)
+}
+
+test "a symbol without coefficients has no reference" {
+  expect good_model().reference_price("ZINC", features(1, 1)) is :failed(error)
+    and error.message == "LookupError: the model file has no coefficients for this symbol"
+}
+
+fn refusal(file: grants.Readable, sha256: Str) -> Text {
+  _ = Model.load(file, sha256) catch e { return e.message }
+  "accepted"
+}
+
+test "a file that has changed is refused" {
+  expect refusal(grants.readable("testdata/models/good.json"), digest_of("list.json"))
+    == "ValueError: the model file has changed since the replay began"
+}
+
+test "a malformed model is refused" {
+  expect refusal(grants.readable("testdata/models/list.json"), digest_of("list.json"))
+    == "ValueError: the model must be a JSON object with a member for each symbol"
+  expect refusal(grants.readable("testdata/models/incomplete.json"), digest_of("incomplete.json"))
+    == "ValueError: ACME must have exactly these coefficients: intercept, close, pressure"
+  expect refusal(grants.readable("testdata/models/not_finite.json"), digest_of("not_finite.json"))
+    == "ValueError: ACME's intercept must be a finite number"
+  expect refusal(grants.readable("testdata/models/not_number.json"), digest_of("not_number.json"))
+    == "ValueError: ACME's close must be a finite number"
+  expect refusal(grants.readable("testdata/models/repeated.json"), digest_of("repeated.json"))
+    == "ValueError: ACME appears twice"
+}

@@ -1,0 +1,1 @@
+{"ACME": {"intercept": NaN, "close": 1, "pressure": 0}}

@@ -1,0 +1,1 @@
+{"ACME": {"intercept": 0, "close": true, "pressure": 0}}
