@@ -1,0 +1,53 @@
+// Runs each of a day's auctions, and writes the results as CSV.
+import csv
+import system
+import ./auction { Outcome, uncross }
+import ./day { Auction, Day }
+import ./fair_value { Model }
+import ./listing { Listing }
+import ./references
+
+pub data Report { csv: Text, undecided: Int }
+
+pub fn replay(day: Day, model: Model) -> Report {
+  var rows = csv.Writer.for_programs(',', line_ending: :lf), undecided = 0
+  rows.write_row(["symbol", "status", "price", "volume", "imbalance", "rule"])
+  for _, auction in day.auctions {
+    outcome = decide(auction, model)
+    if outcome is :tied { undecided += 1 }
+    rows.write_row(cells(auction.listing, outcome))
+  }
+
+  Report { csv: rows.take_text(), undecided }
+}
+
+// The outcome is still a tie only if the model gave no reference.
+fn decide(auction: Auction, model: Model) -> Outcome {
+  outcome = uncross(auction.listing, auction.book, none)
+  if outcome is not :tied { return outcome }
+
+  reference = references.ask(model, auction) catch e {
+    symbol = auction.listing.terms.symbol
+    Log.line("uncross: {symbol} is undecided: {system.unquoted_line(e.message())}")
+    return :tied
+  }
+
+  uncross(auction.listing, auction.book, reference)
+}
+
+fn cells(listing: Listing, outcome: Outcome) -> List<Text> {
+  symbol = listing.terms.symbol
+  match outcome {
+    :opened(opening) => [
+      symbol,
+      "opened",
+      listing.price_text(opening.price),
+      "{opening.volume}",
+      "{opening.imbalance}",
+      opening.rule.name,
+    ]
+    :no_cross => [symbol, "unopened", "", "0", "", "no_cross"]
+    :outside_collar => [symbol, "unopened", "", "0", "", "collar"]
+    :tied => [symbol, "undecided", "", "", "", "no_reference"]
+  }
+}
