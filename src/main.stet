@@ -5,6 +5,7 @@ import cli
 import codec
 import grants
 import io
+import reopen
 import sha256
 import system
 import ./day { BadInput, Day }
@@ -26,10 +27,11 @@ const some_undecided: u8 = 1
 const bad_input: u8 = 2
 const output_lost: u8 = 3
 
+// A reload is given the same digest, so a day is never priced by two different models.
 fn load_model(file: Path) -> Model {
   contents = io.read(file) catch e { fail BadInput { message: e.unquoted() } }
   digest = codec.hex(sha256.sha256(contents))
-  Model.load(grants.readable(file), digest) catch e {
+  reopen.after_crash(() => Model.load(grants.readable(file), digest)) catch e {
     fail BadInput { message: "{file}: {e.message}" }
   }
 }

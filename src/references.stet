@@ -1,21 +1,29 @@
-// Gets reference prices from the fair-value model.
+// Gets reference prices from the fair-value model, which may crash or answer badly.
+import runtime
+import tasks
 import ./day { Auction }
 import ./fair_value { Features, Model }
 import ./listing { FineAmount, Reference }
+
+// A symbol that crashes the model every time mustn't hold up the rest of the day.
+const max_tries = 3
 
 pub type NoReference =
   | refused(Text)  // The model's own message.
   | invalid
   | no_answer
+  | lost
 
 pub fn NoReference.message(self) -> Text {
   match self {
     :refused(message) => message
     :invalid => "the model's price isn't finite and positive"
     :no_answer => "the model didn't answer in time"
+    :lost => "the model crashed or couldn't be reloaded, in each of {max_tries} tries"
   }
 }
 
+// After a crash, the next try reloads the model, provided that `reopen.after_crash` made it.
 pub fn ask(model: Model, auction: Auction) -> Reference {
   features = Features {
     previous_close: F64(auction.listing.terms.previous_close),
@@ -23,7 +31,21 @@ pub fn ask(model: Model, auction: Auction) -> Reference {
     sell_quantity: auction.book.sell_total,
   }
 
-  match model.reference_price(auction.listing.terms.symbol, features) {
+  for _ in 0..max_tries {
+    return ask_once(model, auction.listing.terms.symbol, features) catch :lost { continue }
+  }
+
+  fail NoReference.lost
+}
+
+fn ask_once(model: Model, symbol: Str, features: Features) -> Reference {
+  // A crash panics, and so does a price that breaks the operation's guarded claim.
+  answer = tasks.isolated(() => model.reference_price(symbol, features)) catch _ {
+    broke_claim = runtime.last_stop() is some(stop) and stop.kind == "Ensures"
+    fail if broke_claim { NoReference.invalid } else { NoReference.lost }
+  }
+
+  match answer {
     :ok(price) => to_reference(price)
     :failed(error) => fail NoReference.refused(error.message)
     :malformed => fail NoReference.invalid
