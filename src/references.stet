@@ -8,10 +8,14 @@ import ./listing { FineAmount, Reference }
 // A symbol that crashes the model every time mustn't hold up the rest of the day.
 const max_tries = 3
 
+// A frozen model can't be restarted, and waiting for it at every tie would take hours.
+const max_timeouts_in_a_row = 3
+
 pub type NoReference =
   | refused(Text)  // The model's own message.
   | invalid
   | no_answer
+  | given_up
   | lost
 
 pub fn NoReference.message(self) -> Text {
@@ -19,12 +23,30 @@ pub fn NoReference.message(self) -> Text {
     :refused(message) => message
     :invalid => "the model's price isn't finite and positive"
     :no_answer => "the model didn't answer in time"
+    :given_up => "the model has stopped answering"
     :lost => "the model crashed or couldn't be reloaded, in each of {max_tries} tries"
   }
 }
 
-// After a crash, the next try reloads the model, provided that `reopen.after_crash` made it.
-pub fn ask(model: Model, auction: Auction) -> Reference {
+pub type References { model: Model, timeouts_in_a_row: Int = 0 }
+
+// The model has to come from `reopen.after_crash`, or a crash would end the program.
+pub fn References.new(take model: Model) -> References { References { model } }
+
+pub fn References.ask(edit self, auction: Auction) -> Reference {
+  if @timeouts_in_a_row == max_timeouts_in_a_row { fail NoReference.given_up }
+
+  reference = ask_with_retries(@model, auction) catch e {
+    @timeouts_in_a_row = if e is :no_answer { @timeouts_in_a_row + 1 } else { 0 }
+    fail e
+  }
+
+  @timeouts_in_a_row = 0
+  reference
+}
+
+// After a crash, the next try reloads the model.
+fn ask_with_retries(model: Model, auction: Auction) -> Reference {
   features = Features {
     previous_close: F64(auction.listing.terms.previous_close),
     buy_quantity: auction.book.buy_total,

@@ -8,8 +8,9 @@ import ./plain
 
 const good: [u8] = embed "../testdata/models/good.json"
 
-fn good_model() -> Model {
-  Model.load(grants.readable("testdata/models/good.json"), codec.hex(sha256.sha256(good)))
+fn good_model() -> References {
+  digest = codec.hex(sha256.sha256(good))
+  References(Model.load(grants.readable("testdata/models/good.json"), digest))
 }
 
 fn auction_of(symbol: Str) -> Auction {
@@ -19,19 +20,28 @@ fn auction_of(symbol: Str) -> Auction {
 }
 
 test "the model is told the previous close and each side's quantity" {
-  expect ask(good_model(), auction_of("ACME")) == 10.625
+  var references = good_model()
+  expect references.ask(auction_of("ACME")) == 10.625
 }
 
 test "a price that isn't finite and positive is refused, and isn't asked for again" {
   sim.allow_panics(1)
-  expect ask(good_model(), auction_of(each("NEGATIVE", "ZERO", "INFINITE"))) fails :invalid
-  expect FairValue.reference_price.calls.size <= 1
+  var references = good_model()
+  expect references.ask(auction_of(each("NEGATIVE", "ZERO", "INFINITE"))) fails :invalid
+  expect FairValue.reference_price.calls.size == 1
 }
 
-test "a model that's too slow gives no reference" {
-  model = good_model()
+test "a model that's too slow gives no reference, and is given up on at the third time in a row" {
+  var references = good_model()
+  for _ in 0..2 { expect_timeout(edit references) }
+  expect references.ask(auction_of("ACME")) == 10.625
+  for _ in 0..3 { expect_timeout(edit references) }
+  expect references.ask(auction_of("ACME")) fails :given_up
+}
+
+fn expect_timeout(edit references: References) {
   FairValue.reference_price.answer_next(:timed_out)
-  expect ask(model, auction_of("ACME")) fails :no_answer
+  expect references.ask(auction_of("ACME")) fails :no_answer
 }
 
 test "a float's error doesn't move a reference off the halfway point" {

@@ -5,15 +5,16 @@ import ./auction { Outcome, uncross }
 import ./day { Auction, Day }
 import ./fair_value { Model }
 import ./listing { Listing }
-import ./references
+import ./references { References }
 
 pub data Report { csv: Text, undecided: Int }
 
-pub fn replay(day: Day, model: Model) -> Report {
+pub fn replay(day: Day, take model: Model) -> Report {
+  var references = References(model)
   var rows = csv.Writer.for_programs(',', line_ending: :lf), undecided = 0
   rows.write_row(["symbol", "status", "price", "volume", "imbalance", "rule"])
   for _, auction in day.auctions {
-    outcome = decide(auction, model)
+    outcome = decide(auction, edit references)
     if outcome is :tied { undecided += 1 }
     rows.write_row(cells(auction.listing, outcome))
   }
@@ -22,11 +23,11 @@ pub fn replay(day: Day, model: Model) -> Report {
 }
 
 // The outcome is still a tie only if the model gave no reference.
-fn decide(auction: Auction, model: Model) -> Outcome {
+fn decide(auction: Auction, edit references: References) -> Outcome {
   outcome = uncross(auction.listing, auction.book, none)
   if outcome is not :tied { return outcome }
 
-  reference = references.ask(model, auction) catch e {
+  reference = references.ask(auction) catch e {
     symbol = auction.listing.terms.symbol
     Log.line("uncross: {symbol} is undecided: {system.unquoted_line(e.message())}")
     return :tied
