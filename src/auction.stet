@@ -46,8 +46,11 @@ pub fn uncross(listing: Listing, book: Book, reference: Reference?) -> Outcome {
   claim (result is :no_cross | :outside_collar)
     == every price in collar.low..=collar.high { book.volume(price) == 0 }
 
-  // A reference settles every tie.
-  claim if result is :tied { reference is none }
+  // A reference settles every tie, and is only needed if two prices in the collar are tied.
+  claim if result is :tied {
+    reference is none
+      and any price in collar.low..collar.high { is_best(book, price) and is_best(book, price + 1) }
+  }
 
   proof book.curves_are_monotonic()
 

@@ -30,6 +30,14 @@ pub fn Book.new() -> Book {
 
 // Adds an order. One with no limit is a market order.
 pub fn Book.add(edit self, side: Side, limit: Ticks?, quantity: Quantity) {
+  // The order counts at each price that it accepts, and nothing else changes.
+  claim every price: Ticks {
+    bought = if succeeds and side == :buy and price <= (limit else price) { quantity } else { 0 }
+    sold = if succeeds and side == :sell and price >= (limit else price) { quantity } else { 0 }
+    @demand(price) == (old self).demand(price) + bought
+      and @supply(price) == (old self).supply(price) + sold
+  }
+
   match side {
     :buy => {
       @buy_total = @buy_total.checked_add(quantity) else fail TooManyShares {}

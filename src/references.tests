@@ -31,6 +31,13 @@ test "a price that isn't finite and positive is refused, and isn't asked for aga
   expect FairValue.reference_price.calls.size == 1
 }
 
+test "a price that's not a number is refused" {
+  sim.allow_panics(1)
+  var references = good_model()
+  FairValue.reference_price.answer_next(:ok(F64.infinity() - F64.infinity()))
+  expect references.ask(auction_of("ACME")) fails :invalid
+}
+
 test "a model that's too slow gives no reference, and is given up on at the third time in a row" {
   var references = good_model()
   for _ in 0..2 { expect_timeout(edit references) }
