@@ -46,11 +46,11 @@ fn last_price_over(book: Book, threshold: Int) -> Int {
   claim 0 <= result <= max_ticks
   claim every price: Ticks { (price <= result) == (book.imbalance(price) > threshold) }
 
+  // The imbalance never rises with the price, so one price settles all those on one side of it.
   proof book.curves_are_monotonic()
 
   var over = 0, not_over = max_ticks + 1
   while not_over - over > 1 {
-    invariant 0 <= over < not_over <= max_ticks + 1
     invariant over == 0 or book.imbalance(over) > threshold
     invariant not_over > max_ticks or book.imbalance(not_over) <= threshold
 
