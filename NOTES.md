@@ -12,3 +12,15 @@
 4. A symbol with no crossing orders is reported as unopened, and no symbol opens at a price where nothing trades.
 5. A reference price that isn't finite and positive never decides a price.
 6. Losing the model halfway through doesn't restart the day, or change any symbol's result to a different price.
+
+## Other rules
+- The order files hold the orders that are live at the auction. There are no cancels or amendments, and the order of the rows doesn't matter.
+- CSV columns are found by name, and other columns are ignored.
+- Prices and ticks are above 0 and at most 10,000,000,000, with up to 6 decimal places. A collar's low bound may be 0. Quantities are whole numbers, and one side of a symbol can total up to 2^63 - 1.
+- A collar includes its bounds. They needn't be whole ticks, but at least one whole tick has to lie between them.
+- Bad input stops the replay before any result is printed. That includes a limit that's empty or off the tick, an order for an unlisted symbol, a symbol that's listed or fitted twice, and a malformed model file.
+- A price is printed with as many decimal places as its tick has.
+- The model is only asked when two or more tied prices lie inside the collar, so other symbols need no coefficients.
+- The model's price is rounded to 8 decimal places before distances are compared, so that a float's error doesn't decide between two ticks that are equally near.
+- A symbol gets three tries at a model that crashes. A model file that has changed since the replay began isn't reloaded, so the remaining ties are undecided.
+- The model has 10 seconds for each answer. After it has missed three in a row it's no longer asked, so the remaining ties are undecided.
