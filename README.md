@@ -42,12 +42,13 @@ It exits with 0, or with 1 if a symbol is undecided, 2 if an input is bad and 3 
 If Python crashes, the model is reloaded from its file and the replay carries on from the same symbol.
 
 ## What's proved
-For any symbol's orders, tick, collar and reference:
+The *best prices* are those with the most volume and then the smallest imbalance, of all ticks inside the collar or outside it. For any symbol's orders, tick, collar and reference:
 - The opening price lies inside the collar and sits on a whole tick, and its volume and imbalance are those of the orders at that price.
 - No other tick in the collar executes more volume, or as much with a smaller imbalance.
-- Of the tied prices in the collar, it's the nearest to the reference, and the lower of two that are equally near.
+- If any of the best prices lie in the collar, it's the one of those that's nearest the reference, and the lower of two that are equally near.
+- If none does, it's the collar's edge that's nearer to them. The reference then plays no part, even if other ticks in the collar have the same volume and imbalance.
 - A symbol is unopened exactly when nothing can trade at any tick in its collar, which includes every symbol with no crossing orders.
-- A symbol is only undecided if two prices in its collar are tied and there's no reference.
+- A symbol is only undecided if two of the best prices lie in its collar and there's no reference.
 
 **Checked on every call:** the model's price is finite and positive.
 

@@ -31,6 +31,23 @@ pub fn uncross(listing: Listing, book: Book, reference: Reference?) -> Outcome {
     }
   }
 
+  // If any of the best prices lies in the collar, the symbol opens at one of those.
+  claim if result is :opened(opening) {
+    every best in collar.low..=collar.high {
+      if is_best(book, best) { is_best(book, ticks_of(listing, opening)) }
+    }
+  }
+
+  // If none does, the symbol opens at the edge that's nearer to them, whatever the reference.
+  claim if result is :opened(opening) and not is_best(book, ticks_of(listing, opening)) {
+    every best: Ticks {
+      if is_best(book, best) {
+        (best < collar.low and ticks_of(listing, opening) == collar.low)
+          or (best > collar.high and ticks_of(listing, opening) == collar.high)
+      }
+    }
+  }
+
   // Of the best prices in the collar, it's the nearest to the reference, or the lower of two.
   claim if result is :opened(opening) {
     every other in collar.low..=collar.high {
@@ -94,6 +111,7 @@ spec fn ticks_of(listing: Listing, opening: Opening) -> Int {
   opening.price.units / listing.terms.tick.units
 }
 
+// No price beats it, whether inside the collar or outside.
 spec fn is_best(book: Book, price: Int) -> Bool {
   every other: Ticks { not beats(book, other, price) }
 }

@@ -34,6 +34,23 @@ test "a best price outside the collar opens at the edge, with the edge's figures
   expect outcome([sell(3, 1), buy(1, 5), buy(2, 1)]) == opened(3, 1, -2, :collar)
 }
 
+test "the edge wins over a tick in the collar that trades the same and is nearer the reference" {
+  listing = listed(0.01, 9, 11)
+  var above = Book.new()
+  above.add(:buy, none, 300)
+  above.add(:sell, 950, 100)
+  above.add(:sell, 50_000, 1)
+  expect above.cross_at(1000) == above.cross_at(1100)
+  expect uncross(listing, above, each(none, 10)) == opened(11, 100, 200, :collar)
+
+  var below = Book.new()
+  below.add(:sell, none, 300)
+  below.add(:buy, 1050, 100)
+  below.add(:buy, 1, 1)
+  expect below.cross_at(1000) == below.cross_at(900)
+  expect uncross(listing, below, each(none, 10)) == opened(9, 100, -200, :collar)
+}
+
 test "a symbol stays unopened if nothing can trade" {
   expect outcome([]) == :no_cross
   expect outcome([buy(1, none)]) == :no_cross
