@@ -47,9 +47,10 @@ The *best prices* are those with the most volume and then the smallest imbalance
 - No other tick in the collar executes more volume, or as much with a smaller imbalance.
 - If any of the best prices lie in the collar, it's the one of those that's nearest the reference, and the lower of two that are equally near.
 - If none does, it's the collar's edge that's nearer to them. The reference then plays no part, even if other ticks in the collar have the same volume and imbalance.
+- The rule that's named for an opened symbol is the one in the table above.
 - A symbol is unopened exactly when nothing can trade at any tick in its collar, which includes every symbol with no crossing orders.
 - A symbol is only undecided if two of the best prices lie in its collar and there's no reference.
 
 **Checked on every call:** the model's price is finite and positive.
 
-**Only tested:** reading the files, writing the rows, which rule is named for an opened symbol, the Python model, rounding its price to a reference, and recovering from a crash or a freeze. The scripts in test/ kill the real Python process in mid-replay, and compare a day of 5,000 symbols with a second implementation of the rules.
+**Only tested:** reading the files, writing the rows, the Python model, rounding its price to a reference, and recovering from a crash or a freeze. The scripts in test/ kill the real Python process in mid-replay, and compare a day of 5,000 symbols with a second implementation of the rules.

@@ -58,6 +58,11 @@ pub fn uncross(listing: Listing, book: Book, reference: Reference?) -> Outcome {
     }
   }
 
+  // The rule that's named is the one that decided the price.
+  claim if result is :opened(opening) {
+    opening.rule == deciding_rule(listing, book, reference, ticks_of(listing, opening))
+  }
+
   // A symbol is unopened exactly when nothing can trade inside its collar.
   claim (result is :no_cross) == every price: Ticks { book.volume(price) == 0 }
   claim (result is :no_cross | :outside_collar)
@@ -95,6 +100,12 @@ fn clamped(price: Ticks, listing: Listing) -> Ticks {
 
 // The prices with the most volume form one run, so a price has a rival only if a neighbor is one.
 fn rule_for_sole_best(book: Book, price: Ticks) -> Rule {
+  claim if is_best(book, price) {
+    result == if has_most_volume_alone(book, price) { :volume } else { :imbalance }
+  }
+
+  proof book.curves_are_monotonic()
+
   volume = book.cross_at(price).volume
   has_rival = [price - 1, price + 1].any(
     next => Ticks.of(next) is some(rival) and book.cross_at(rival).volume == volume
@@ -114,6 +125,34 @@ spec fn ticks_of(listing: Listing, opening: Opening) -> Int {
 // No price beats it, whether inside the collar or outside.
 spec fn is_best(book: Book, price: Int) -> Bool {
   every other: Ticks { not beats(book, other, price) }
+}
+
+// The first rule that singles out `price`, as README.md's table describes them.
+spec fn deciding_rule(listing: Listing, book: Book, reference: Reference?, price: Int) -> Rule {
+  if has_most_volume_alone(book, price) {
+    :volume
+  } else if every other: Ticks { other == price or beats(book, price, other) } {
+    :imbalance
+  } else if reference is some(target) and wins_tie(listing, book, target, price) {
+    :reference
+  } else {
+    :collar
+  }
+}
+
+spec fn has_most_volume_alone(book: Book, price: Int) -> Bool {
+  every other: Ticks { other == price or book.volume(other) < book.volume(price) }
+}
+
+// It's one of several best prices in the collar, and none is preferred to it, even outside.
+spec fn wins_tie(listing: Listing, book: Book, reference: Reference, price: Int) -> Bool {
+  is_best(book, price)
+    and any other in listing.collar.low..=listing.collar.high {
+      other != price and is_best(book, other)
+    }
+    and every other: Ticks {
+      if other != price and is_best(book, other) { is_preferred(listing, reference, price, other) }
+    }
 }
 
 spec fn is_preferred(listing: Listing, reference: Reference, price: Int, other: Int) -> Bool {

@@ -29,6 +29,12 @@ test "the nearest tied price is clamped into the collar" {
   expect outcome(orders, 10_000_000_000) == opened(6, 2, 0, :collar)
 }
 
+test "the collar is named if it leaves one tied price, even the one nearest the reference" {
+  expect outcome([buy(2, 8), sell(2, 6)], each(none, 6, 8)) == opened(6, 2, 0, :collar)
+  expect outcome([buy(2, 8), sell(2, 5)], 6.5) == opened(6, 2, 0, :reference)
+  expect outcome([buy(2, 8), sell(2, 5)], 6.51) == opened(6, 2, 0, :collar)
+}
+
 test "a best price outside the collar opens at the edge, with the edge's figures" {
   expect outcome([buy(3, 8), sell(1, 4), sell(2, 7)]) == opened(6, 1, 2, :collar)
   expect outcome([sell(3, 1), buy(1, 5), buy(2, 1)]) == opened(3, 1, -2, :collar)
