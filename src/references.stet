@@ -2,7 +2,7 @@
 import runtime
 import tasks
 import ./day { Auction }
-import ./fair_value { Features, Model }
+import ./fair_value { FairValue, Features, Model }
 import ./listing { FineAmount, Reference }
 
 // A symbol that crashes the model every time mustn't hold up the rest of the day.
@@ -29,11 +29,51 @@ pub fn NoReference.message(self) -> Text {
 }
 
 pub type References { model: Model, timeouts_in_a_row: Int = 0 }
+  claim 0 <= @timeouts_in_a_row <= 3
 
 // The model has to come from `reopen.after_crash`, or a crash would end the program.
 pub fn References.new(take model: Model) -> References { References { model } }
 
 pub fn References.ask(edit self, auction: Auction) -> Reference {
+  // The model is asked about this symbol, and its orders.
+  claim before FairValue.reference_price(_, symbol, features) {
+    symbol == auction.listing.terms.symbol
+      and identical(features.previous_close, F64(auction.listing.terms.previous_close))
+      and features.buy_quantity == auction.book.buy_total
+      and features.sell_quantity == auction.book.sell_total
+  }
+
+  // A reference is always a price that the model gave, and one that's finite and positive.
+  claim if succeeds {
+    any FairValue.reference_price returned :ok(price) {
+      price.is_finite() and price > 0.0 and result == to_reference(price)
+    }
+  }
+
+  // A reference that a try got isn't thrown away.
+  claim every ask_once returned reference { succeeds and result == reference }
+
+  // The model is given up on after three timeouts in a row, and for nothing else. The limits in
+  // these claims are those of NOTES.md, so they don't use the constants above.
+  claim (fails NoReference.given_up) == (old @timeouts_in_a_row == 3)
+  claim if fails NoReference.given_up { FairValue.reference_price never called }
+  claim if fails NoReference.no_answer { FairValue.reference_price returned :timed_out | :canceled }
+  claim @timeouts_in_a_row
+    == if fails NoReference.given_up {
+      3
+    } else if fails NoReference.no_answer {
+      old @timeouts_in_a_row + 1
+    } else {
+      0
+    }
+
+  // A symbol gets three tries, and only one that lost the model is followed by another.
+  claim FairValue.reference_price.calls.size <= 3
+  claim if fails NoReference.lost { ask_once.calls.size == 3 }
+  claim before ask_once {
+    not ask_once returned _ and every ask_once failed reason { reason is :lost }
+  }
+
   if @timeouts_in_a_row == max_timeouts_in_a_row { fail NoReference.given_up }
 
   reference = ask_with_retries(@model, auction) catch e {
