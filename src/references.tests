@@ -1,4 +1,5 @@
 import codec
+import glue
 import grants
 import sha256
 import sim
@@ -31,6 +32,18 @@ test "a price that isn't finite and positive is refused, and isn't asked for aga
   expect FairValue.reference_price.calls.size == 1
 }
 
+test "bad prices and refusals don't cost later symbols their model" {
+  sim.allow_panics(4)
+  var references = good_model()
+  symbol = each("NEGATIVE", "ZERO", "INFINITE")
+  for _ in 0..4 { expect references.ask(auction_of(symbol)) fails :invalid }
+  for _ in 0..4 {
+    expect references.ask(auction_of("UNFITTED")) fails :refused(_)
+  }
+
+  expect references.ask(auction_of("ACME")) == 10.625
+}
+
 test "a price that's not a number is refused" {
   sim.allow_panics(1)
   var references = good_model()
@@ -58,4 +71,104 @@ test "a float's error doesn't move a reference off the halfway point" {
 test "every finite, positive price makes a reference" {
   expect to_reference(F64.max_value()) == 10_000_000_000
   expect to_reference(F64.from_bits(1)) == 0
+}
+
+// What a fake model does with one call.
+type Behavior = answer | answer_slowly | refuse | garble | crash | freeze
+
+// The script is kept apart from the fake model, since a panic in a shared value can't be contained.
+port Script {
+  next() -> Behavior
+}
+
+shared type Behaviors { left: Deque<Behavior> = Deque() }
+
+Behaviors is Script {
+  fn next(edit self) -> Behavior {
+    @left.pop_front() else panic("the model was asked too often")
+  }
+}
+
+with Script = Behaviors {}
+
+fn plan(behaviors: [Behavior]) {
+  for behavior in behaviors { Script.left.push_back(behavior) }
+}
+
+type FakeModel {}
+
+FakeModel is FairValue {
+  forward load
+
+  fn reference_price(
+    self,
+    _model: Model,
+    _symbol: Str,
+    _features: Features,
+  ) -> FairValue.reference_price {
+    match Script.next() {
+      :answer => :ok(7.0)
+      :answer_slowly => answer_after(9_990, 8.0)
+      :refuse => :failed(glue.LibraryError { message: "no" })
+      :garble => :malformed
+      :crash => panic("the model crashed")
+      :freeze => answer_after(10_010, 9.0)
+    }
+  }
+}
+
+fn answer_after(delay_ms: Int, price: F64) -> FairValue.reference_price {
+  Sim.delay(delay_ms)
+  :ok(price)
+}
+
+test "the model has 10 seconds for each answer" with FairValue = FakeModel {} {
+  sim.allow_panics(1)
+  var references = good_model()
+  plan([:crash, :answer_slowly, :freeze])
+  expect references.ask(auction_of("ACME")) == 8
+  expect references.ask(auction_of("ACME")) fails :no_answer
+}
+
+test "each symbol gets three tries at a model that crashes" with FairValue = FakeModel {} {
+  sim.allow_panics(7)
+  var references = good_model()
+  plan([:crash, :crash, :answer])
+  expect references.ask(auction_of("ACME")) == 7
+  plan([:crash, :crash, :crash])
+  expect references.ask(auction_of("ACME")) fails :lost
+  plan([:crash, :crash, :answer])
+  expect references.ask(auction_of("ACME")) == 7
+}
+
+// The model crashes at a symbol some times, and then does `next` unless the tries have run out.
+type Crashes = Int where 0 <= it <= 3
+type Ending = Behavior where it != :crash
+data Tie { crashes: Crashes, next: Ending }
+type Ties = List<Tie> where it.size <= 20
+
+test "whatever the model does, a day's ties go as NOTES.md says" (ties: Ties)
+    with FairValue = FakeModel {} {
+  sim.allow_panics(3 * ties.size)
+  var references = good_model(), missed = List<Bool>()
+  for tie in ties {
+    if missed.last_items(3) == [true, true, true] {
+      expect references.ask(auction_of("ACME")) fails :given_up
+      continue
+    }
+
+    behaviors = (List.filled(tie.crashes, Behavior.crash) + [tie.next]).first_items(3)
+    plan(behaviors)
+    match behaviors[behaviors.size - 1] {
+      :answer => expect references.ask(auction_of("ACME")) == 7
+      :answer_slowly => expect references.ask(auction_of("ACME")) == 8
+      :refuse => expect references.ask(auction_of("ACME")) fails :refused("no")
+      :garble => expect references.ask(auction_of("ACME")) fails :invalid
+      :crash => expect references.ask(auction_of("ACME")) fails :lost
+      :freeze => expect references.ask(auction_of("ACME")) fails :no_answer
+    }
+
+    expect Script.left.is_empty()
+    missed.push(behaviors.has(:freeze))
+  }
 }
