@@ -94,6 +94,22 @@ pub fn uncross(listing: Listing, book: Book, reference: Reference?) -> Outcome {
   :opened(opening_at(listing, book, price, if price == nearest { :reference } else { :collar }))
 }
 
+// Whatever the model says, or if it says nothing, only the choice among tied prices can change.
+pub proof fn reference_only_breaks_ties(
+  listing: Listing,
+  book: Book,
+  one: Reference,
+  other: Reference,
+) {
+  claim uncross(listing, book, none) is :tied
+    or uncross(listing, book, none) == uncross(listing, book, one)
+  claim if uncross(listing, book, one) is :opened(first) {
+    uncross(listing, book, other) is :opened(second)
+      and first.volume == second.volume
+      and first.imbalance.abs() == second.imbalance.abs()
+  }
+}
+
 fn clamped(price: Ticks, listing: Listing) -> Ticks {
   price.clamp(listing.collar.low, listing.collar.high)
 }

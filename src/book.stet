@@ -38,6 +38,10 @@ pub fn Book.add(edit self, side: Side, limit: Ticks?, quantity: Quantity) {
       and @supply(price) == (old self).supply(price) + sold
   }
 
+  // An order is only refused if its side's total wouldn't fit.
+  claim fails
+    == ((if side == :buy { old @buy_total } else { old @sell_total }) + quantity > Int.max_value())
+
   match side {
     :buy => {
       @buy_total = @buy_total.checked_add(quantity) else fail TooManyShares {}

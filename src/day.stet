@@ -37,6 +37,16 @@ pub fn Day.read(symbols: Path, orders: [Path]) -> Day {
 }
 
 fn Day.add_symbol(edit self, terms: Terms) {
+  // The symbol starts with its own terms and no orders, and no other symbol is replaced.
+  claim if succeeds {
+    @auctions.get(terms.symbol) is some(auction)
+      and auction.listing.terms == terms
+      and auction.book.buys.is_empty()
+      and auction.book.sells.is_empty()
+  }
+
+  claim every symbol, auction in old @auctions { @auctions.get(symbol) == auction }
+
   if terms.symbol.is_empty() { fail Problem.no_symbol }
   if @auctions.has(terms.symbol) { fail Problem.repeated_symbol }
   listing = Listing.of(terms) else fail Problem.empty_collar
@@ -44,9 +54,33 @@ fn Day.add_symbol(edit self, terms: Terms) {
 }
 
 fn Day.add_order(edit self, row: OrderRow) {
+  // The order counts in its own symbol's book at each price that it accepts.
+  claim if succeeds {
+    (old @auctions).get(row.symbol) is some(was)
+      and @auctions.get(row.symbol) is some(now)
+      and now.listing == was.listing
+      and every price: Ticks {
+        units = price * was.listing.terms.tick.units
+        now.book.demand(price) == was.book.demand(price) + row.shares_at(:buy, units)
+          and now.book.supply(price) == was.book.supply(price) + row.shares_at(:sell, units)
+      }
+  }
+
+  // No other symbol changes.
+  claim every other: Text {
+    other == row.symbol or @auctions.get(other) == (old @auctions).get(other)
+  }
+
   edit auction = @auctions.get(row.symbol) else fail Problem.unknown_symbol
   limit = read_limit(auction.listing, row.price)
   auction.book.add(row.side, limit, row.quantity) catch _ { fail Problem.too_many_shares }
+}
+
+// How many shares the row offers on `side`, at a price in an Amount's units.
+spec fn OrderRow.shares_at(self, side: Side, units: Int) -> Int {
+  is_in_limit = Amount.read(@price) is some(limit)
+    and (if side == :buy { units <= limit.units } else { units >= limit.units })
+  if @side == side and (@price == "market" or is_in_limit) { @quantity } else { 0 }
 }
 
 // Returns none for a market order.

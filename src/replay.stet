@@ -10,6 +10,13 @@ import ./references { References }
 pub data Report { csv: Text, undecided: Int }
 
 pub fn replay(day: Day, take model: Model) -> Report {
+  // Each symbol is decided once, whatever happens to the model.
+  claim decide.calls.size == day.auctions.size
+  claim (result.undecided > 0) == (decide returned :tied)
+  claim every _, auction in day.auctions {
+    any decide(asked, _) returned _ { identical(asked, auction) }
+  }
+
   var references = References(model)
   var rows = csv.Writer.for_programs(',', line_ending: :lf), undecided = 0
   rows.write_row(["symbol", "status", "price", "volume", "imbalance", "rule"])
@@ -24,6 +31,19 @@ pub fn replay(day: Day, take model: Model) -> Report {
 
 // The outcome is still a tie only if the model gave no reference.
 fn decide(auction: Auction, edit references: References) -> Outcome {
+  // The model is asked once about a tie, and never about any other symbol.
+  claim References.ask.calls.size
+    == if uncross(auction.listing, auction.book, none) is :tied { 1 } else { 0 }
+  claim before References.ask(_, asked) { identical(asked, auction) }
+
+  // The outcome is the auction's own, with the model's reference if it gave one. So a model that's
+  // lost can leave a tie undecided, but can't lead to a guess.
+  claim every References.ask returned reference {
+    result == uncross(auction.listing, auction.book, reference)
+  }
+
+  claim References.ask returned _ or result == uncross(auction.listing, auction.book, none)
+
   outcome = uncross(auction.listing, auction.book, none)
   if outcome is not :tied { return outcome }
 
