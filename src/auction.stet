@@ -16,6 +16,10 @@ pub type Outcome =
 pub fn uncross(listing: Listing, book: Book, reference: Reference?) -> Outcome {
   spec collar = listing.collar
 
+  // No book, however large its orders, can end the day.
+  claim never panics
+  claim terminates
+
   // The price is a whole tick inside the collar, and the figures beside it are that price's.
   claim if result is :opened(opening) {
     listing.terms.collar_low <= opening.price <= listing.terms.collar_high
