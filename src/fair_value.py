@@ -10,6 +10,7 @@ import hashlib
 import json
 import math
 from dataclasses import dataclass, fields
+from decimal import Decimal
 
 from stet import Features
 
@@ -41,6 +42,11 @@ def without_repeats(pairs: list[tuple[str, object]]) -> dict[str, object]:
     return members
 
 
+def as_written(number: float) -> Decimal:
+    """The shortest decimal that reads back as this float, such as 0.1."""
+    return Decimal(repr(number))
+
+
 class Model:
     """Never changes once it's loaded, so any thread may use it, and a reload loses nothing."""
 
@@ -64,6 +70,10 @@ class Model:
         if fit is None:
             raise LookupError("the model file has no coefficients for this symbol")
 
+        # In floats, a large price that's meant to lie halfway between two ticks can land beside that
+        # point by more than the caller's rounding hides. So work in decimals, and round only once.
+        price = as_written(fit.intercept) + as_written(fit.close) * as_written(features.previous_close)
         total = features.buy_quantity + features.sell_quantity
-        pressure = (features.buy_quantity - features.sell_quantity) / total if total else 0.0
-        return fit.intercept + fit.close * features.previous_close + fit.pressure * pressure
+        if total:
+            price += as_written(fit.pressure) * (features.buy_quantity - features.sell_quantity) / total
+        return float(price)

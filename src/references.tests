@@ -4,7 +4,7 @@ import grants
 import sha256
 import sim
 import ./fair_value { FairValue }
-import ./listing { Listing, Terms }
+import ./listing { Listing, Price, Terms }
 import ./plain
 
 const good: [u8] = embed "../testdata/models/good.json"
@@ -14,8 +14,8 @@ fn good_model() -> References {
   References(Model.load(grants.readable("testdata/models/good.json"), digest))
 }
 
-fn auction_of(symbol: Str) -> Auction {
-  terms = Terms { ..plain.terms(1, 1, 20), symbol, previous_close: 10 }
+fn auction_of(symbol: Str, previous_close: Price = 10) -> Auction {
+  terms = Terms { ..plain.terms(1, 1, 20), symbol, previous_close }
   listing = Listing.of(terms) else panic("the collar holds a tick")
   Auction { listing, book: plain.book_of([plain.buy(3, 6), plain.sell(1, none)]) }
 }
@@ -66,6 +66,19 @@ fn expect_timeout(edit references: References) {
 
 test "a float's error doesn't move a reference off the halfway point" {
   expect 0.1 + 0.005 != 0.105 and to_reference(0.1 + 0.005) == 0.105
+}
+
+test "a large reference that's halfway between two ticks stays there" {
+  var references = good_model()
+  expect references.ask(auction_of("HALFWAY", 63_579_265.84)) == 63_579_265.805
+  expect references.ask(auction_of("HALFWAY", 9_999_999_999.99)) == 9_999_999_999.955
+}
+
+type Digits = Int where 1 <= it <= 999_999_999_999_999
+
+test "a price of up to 15 digits becomes exactly that reference" (digits: Digits) {
+  reference = FineAmount.units(digits * each(1, 10, 100, 1000))
+  expect to_reference(F64(reference)) == reference
 }
 
 test "every finite, positive price makes a reference" {

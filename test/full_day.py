@@ -58,6 +58,8 @@ for number in range(SYMBOLS):
     symbol = f"S{number}"
     tick = rng.choice([1, 5, 25])
     close = tick * rng.randrange(100, 50_000)
+    if number % 5 == 0:  # Up to the highest prices, where a float has few digits to spare.
+        close += tick * rng.randrange(10 ** rng.randint(8, 12) // tick - 50_100)
     low, high = close - rng.randrange(6 * tick), close + rng.randrange(6 * tick)
 
     # Most symbols are thinly traded, which is where ties come from.
