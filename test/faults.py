@@ -1,0 +1,28 @@
+#!/usr/bin/env python3
+"""Has the real Python crash, or give bad prices, at symbols that have coefficients."""
+from faulty_model import expect_replay
+
+KILL = "os.kill(os.getpid(), signal.SIGKILL)"
+LOST = "the model crashed or couldn't be reloaded, in each of 3 tries"
+INVALID = "the model's price isn't finite and positive"
+
+# Each process answers four symbols and dies at the fifth, and no symbol is the worse for it.
+for crash in [KILL, "os._exit(0)"]:
+    expect_replay([f"S{n}" for n in range(21)], f"if call_number == 5: {crash}", crashes=5)
+
+# Symbols that crash it every time get three tries each, and cost no other symbol its price.
+poisoned = [f"BAD{n}" for n in range(4)]
+expect_replay(
+    ["A", *poisoned, "B", "C"],
+    f"if symbol.startswith('BAD'): {KILL}",
+    undecided=dict.fromkeys(poisoned, LOST),
+    crashes=12,
+)
+
+# Nor does a run of prices that aren't finite and positive.
+bad_prices = ["nan", "inf", "-inf", "0", "-0", "-1"]
+expect_replay(
+    ["A", *bad_prices, "B"],
+    f"if symbol in {bad_prices}: return float(symbol)",
+    undecided=dict.fromkeys(bad_prices, INVALID),
+)

@@ -1,0 +1,9 @@
+#!/usr/bin/env python3
+"""Has the real Python miss one answer, and give it while the next symbol is waiting for its own."""
+from faulty_model import expect_replay
+
+expect_replay(
+    ["A", "LATE", "SLOW", "B"],
+    "time.sleep({'LATE': 12, 'SLOW': 4}.get(symbol, 0))",
+    undecided={"LATE": "the model didn't answer in time"},
+)
