@@ -23,4 +23,5 @@
 - The model is only asked when two or more tied prices lie inside the collar, so other symbols need no coefficients.
 - The model works in decimals, and its price is rounded to 8 decimal places before distances are compared, so that a float's error doesn't decide between two ticks that are equally near. Its inputs and its price still travel as floats, so each is only exact up to 15 significant digits.
 - A symbol gets three tries at a model that crashes. A model file that has changed since the replay began isn't reloaded, so the remaining ties are undecided.
-- The model has 10 seconds for each answer. After it has missed three in a row it's no longer asked, so the remaining ties are undecided.
+- The model has 10 seconds for each answer, including any reload. After it has missed three in a row it's no longer asked, so the remaining ties are undecided. A crash, a refusal or a bad price isn't a miss.
+- If the model is still frozen once the results are printed, the program takes up to 20 seconds more to exit. The model's first load has no time limit.

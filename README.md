@@ -50,7 +50,18 @@ The *best prices* are those with the most volume and then the smallest imbalance
 - The rule that's named for an opened symbol is the one in the table above.
 - A symbol is unopened exactly when nothing can trade at any tick in its collar, which includes every symbol with no crossing orders.
 - A symbol is only undecided if two of the best prices lie in its collar and there's no reference.
+- A reference only chooses among tied prices. It can't change the volume, the size of the imbalance or whether the symbol opens.
+- Working out the price always finishes, and never panics.
 
-**Checked on every call:** the model's price is finite and positive.
+For any day, whatever the model does:
+- An order that's accepted counts in its own symbol's book, at just the prices that its limit allows. Splitting the files into rows, and accepting every valid row, are only tested.
+- Each symbol is decided once, by the rules above. The model is only asked about a tie, and is told that symbol's previous close and total quantities.
+- A reference is always made from a finite, positive price that the model gave for that symbol. Without one, the tie is left undecided. Rounding the price to a reference is only tested.
+- The model gets at most three tries at a symbol, and all three before it's reported as crashed. Telling a crash from a bad price, and reloading the model, are only tested.
+- The model stops being asked once three symbols in a row have timed out, and for no other reason. That a timeout comes after 10 seconds, and is always counted, is only tested.
 
-**Only tested:** reading the files, writing the rows, the Python model, rounding its price to a reference, and recovering from a crash or a freeze. The scripts in test/ kill the real Python process in mid-replay, and compare a day of 5,000 symbols with a second implementation of the rules.
+The proofs end at each symbol's outcome, before it's written as a row.
+
+**Checked on every call:** the model's price is finite and positive. The proofs rely on that check.
+
+**Also only tested:** the command line, the rows and exit codes, and the Python model. The scripts in test/ compare a day of 5,000 symbols with a second implementation of the rules. They also make the real Python crash many times in a day, give bad prices, answer late and freeze. The freeze takes 50 seconds.
