@@ -124,8 +124,6 @@ fn rule_for_sole_best(book: Book, price: Ticks) -> Rule {
     result == if has_most_volume_alone(book, price) { :volume } else { :imbalance }
   }
 
-  proof book.curves_are_monotonic()
-
   volume = book.cross_at(price).volume
   has_rival = [price - 1, price + 1].any(
     next => Ticks.of(next) is some(rival) and book.cross_at(rival).volume == volume
