@@ -43,6 +43,16 @@ test "the orders of several files meet in one book" with scenarios {
   })
 }
 
+// One more share to buy takes CORK's reference from 30.035 to 30.0350000012.
+test "a reference that's just past halfway goes to the higher tick" with scenarios {
+  with_day(() => {
+    write_file("large", orders_header + "CORK,buy,market,50000001\nCORK,sell,market,50000000\n")
+    expect run_command("{inputs} orders large") == CommandResult {
+      stdout: results.replace("CORK,opened,30.03,400,0,", "CORK,opened,30.04,50000400,1,"),
+    }
+  })
+}
+
 test "a tie without coefficients is undecided, and the rest of the day goes on" with scenarios {
   with_day(() => {
     write_file("symbols", symbols.utf8_lossy().replace("ACME,", "NEW,1,1,9,5\nSOLE,1,1,9,5\nACME,"))
