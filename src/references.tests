@@ -3,8 +3,9 @@ import glue
 import grants
 import sha256
 import sim
+import ./auction { uncross }
 import ./fair_value { FairValue }
-import ./listing { Listing, Price, Terms }
+import ./listing { Amount, Listing, Price, Terms }
 import ./plain
 
 const good: [u8] = embed "../testdata/models/good.json"
@@ -79,6 +80,32 @@ type Digits = Int where 1 <= it <= 999_999_999_999_999
 test "a price of up to 15 digits becomes exactly that reference" (digits: Digits) {
   reference = FineAmount.units(digits * each(1, 10, 100, 1000))
   expect to_reference(F64(reference)) == reference
+}
+
+// With these, a point halfway between two ticks has at most 15 digits, so a float tells it apart.
+type TickUnits = Int where 1 <= it <= 1_000_000
+type TickCount = Int where 1 <= it <= 99_999_998
+type Doublings = Int where 0 <= it <= 24
+
+test "a tie goes to the tick nearest the model's price, however close the other is" (
+  tick: TickUnits,
+  lower: TickCount,
+  doublings: Doublings,
+) {
+  // The price is halfway between two ticks, or some floats to either side.
+  halfway = F64(FineAmount.units((2 * lower + 1) * tick * 50))
+  side = each(-1, 0, 1)
+  price = F64.from_bits(u64(Int(halfway.bits()) + side * (1 << doublings)))
+  FairValue.reference_price.answer_next(:ok(price))
+
+  listing = plain.listed(Amount.units(tick), 0, 10_000_000_000)
+  book = plain.book_of([plain.buy(1, none), plain.sell(1, none)])
+  var references = good_model()
+  reference = references.ask(Auction { listing, book })
+
+  nearest = if price > halfway { lower + 1 } else { lower }
+  expect uncross(listing, book, reference) is :opened(opening)
+    and opening.price.units == nearest * tick
 }
 
 test "every finite, positive price makes a reference" {
