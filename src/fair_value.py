@@ -70,8 +70,8 @@ class Model:
         if fit is None:
             raise LookupError("the model file has no coefficients for this symbol")
 
-        # In floats, a large price that's meant to lie halfway between two ticks can land beside that
-        # point by more than the caller's rounding hides. So work in decimals, and round only once.
+        # In floats, a price that's meant to lie halfway between two ticks can land beside that point,
+        # and go to the higher tick. So work in decimals, and round only once.
         price = as_written(fit.intercept) + as_written(fit.close) * as_written(features.previous_close)
         total = features.buy_quantity + features.sell_quantity
         if total:

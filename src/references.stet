@@ -115,10 +115,11 @@ fn ask_once(model: Model, symbol: Str, features: Features) -> Reference {
   }
 }
 
-// Rounding drops the float's error, so that a price that's meant to lie halfway between two ticks
-// does. No collar reaches past the highest reference, so a higher one would choose the same price.
+// This rounds up because a reference that's halfway between two ticks goes to the lower. A price
+// just past halfway then stays past it, and one just short of it still goes to the lower tick.
+// No collar reaches past the highest reference, so a higher one would choose the same price.
 fn to_reference(price: F64) -> Reference {
   require price.is_finite() and price > 0.0
 
-  FineAmount.from_float(min(price, 10_000_000_000.0), :half_even) else panic("it's in range")
+  FineAmount.from_float(min(price, 10_000_000_000.0), :ceiling) else panic("it's in range")
 }

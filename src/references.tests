@@ -66,7 +66,8 @@ fn expect_timeout(edit references: References) {
 }
 
 test "a float's error doesn't move a reference off the halfway point" {
-  expect 0.1 + 0.005 != 0.105 and to_reference(0.1 + 0.005) == 0.105
+  var references = good_model()
+  expect 0.14 - 0.035 != 0.105 and references.ask(auction_of("HALFWAY", 0.14)) == 0.105
 }
 
 test "a large reference that's halfway between two ticks stays there" {
@@ -110,7 +111,7 @@ test "a tie goes to the tick nearest the model's price, however close the other 
 
 test "every finite, positive price makes a reference" {
   expect to_reference(F64.max_value()) == 10_000_000_000
-  expect to_reference(F64.from_bits(1)) == 0
+  expect to_reference(F64.from_bits(1)) == 0.00000001
 }
 
 // What a fake model does with one call.
