@@ -37,5 +37,16 @@ expect_text err 'uncross: model: JSONDecodeError'
 expect_exit 2 "$PROGRAM" --symbols symbols --model missing orders
 expect_text err 'no such file or folder'
 
+# A pipe can only be read once, so a model couldn't be loaded from it, or reloaded.
+mkfifo pipe
+timeout 20 sh -c 'echo {} > pipe' > /dev/null 2>&1 &
+writer=$!
+expect_exit 2 timeout 20 "$PROGRAM" --symbols symbols --model pipe orders
+expect_text err 'uncross: pipe: the model must be a regular file'
+kill "$writer"
+
+echo '{}' | expect_exit 2 "$PROGRAM" --symbols symbols --model /dev/stdin orders
+expect_text err 'uncross: /dev/stdin: the model must be a regular file'
+
 expect_exit 0 "$PROGRAM" --help
 expect_text out usage
