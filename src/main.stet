@@ -9,7 +9,7 @@ import reopen
 import sha256
 import system
 import ./day { BadInput, Day }
-import ./fair_value { Model }
+import ./fair_value { FairValue, Model }
 import ./replay { Report, replay }
 
 // Replays a day's opening auctions, and prints each symbol's opening price.
@@ -29,6 +29,11 @@ const output_lost: u8 = 3
 
 // A reload is given the same digest, so a day is never priced by two different models.
 fn load_model(file: Path) -> Model {
+  // Each load reads the file again. A second read of a pipe would find it empty, or wait forever.
+  claim before FairValue.load {
+    any io.stat(path) returned some(stat) { path == file and stat.kind is :file }
+  }
+
   contents = io.read(file) catch e { fail BadInput { message: e.unquoted() } }
   digest = codec.hex(sha256.sha256(contents))
   reopen.after_crash(() => Model.load(grants.readable(file), digest)) catch e {
