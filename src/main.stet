@@ -34,11 +34,20 @@ fn load_model(file: Path) -> Model {
     any io.stat(path) returned some(stat) { path == file and stat.kind is :file }
   }
 
-  contents = io.read(file) catch e { fail BadInput { message: e.unquoted() } }
+  contents = read_model_file(file) catch io.Error(e) { fail BadInput { message: e.unquoted() } }
   digest = codec.hex(sha256.sha256(contents))
   reopen.after_crash(() => Model.load(grants.readable(file), digest)) catch e {
     fail BadInput { message: "{file}: {e.message}" }
   }
+}
+
+fn read_model_file(file: Path) -> List<u8> {
+  stat = io.stat(file) else fail io.error(file, :missing)
+  if stat.kind is not :file {
+    fail BadInput { message: "{file}: the model must be a regular file" }
+  }
+
+  io.read(file)
 }
 
 fn run(options: Options) -> Report {
