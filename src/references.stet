@@ -67,9 +67,14 @@ pub fn References.ask(edit self, auction: Auction) -> Reference {
       0
     }
 
+  // A symbol only goes without a reference if the model answered, or had all three tries to.
+  claim if fails {
+    (fails NoReference.refused(_) | NoReference.invalid | NoReference.given_up)
+      or ask_once.calls.size == 3
+  }
+
   // A symbol gets three tries, and only one that lost the model is followed by another.
   claim FairValue.reference_price.calls.size <= 3
-  claim if fails NoReference.lost { ask_once.calls.size == 3 }
   claim before ask_once {
     not ask_once returned _ and every ask_once failed reason { reason is :lost }
   }
