@@ -24,6 +24,6 @@
 - The model works in decimals, so that a float's error doesn't decide between two ticks that are equally near. Its inputs and its price still travel as floats, so each is only exact up to 15 significant digits.
 - A price that the model returns past the halfway point between two ticks goes to the higher, however little it's past. One above 10,000,000,000 counts as that much.
 - The model has to be a regular file, since it's read again after a crash. The symbols and orders may come through pipes.
-- A symbol gets three tries at a model that crashes. A model file that has changed since the replay began isn't reloaded, so the remaining ties are undecided.
-- The model has 10 seconds for each answer, including any reload. After it has missed three in a row it's no longer asked, so the remaining ties are undecided. A crash, a refusal or a bad price isn't a miss.
+- A symbol gets three tries at a model that crashes or doesn't answer in time. A model file that has changed since the replay began isn't reloaded, so the remaining ties are undecided.
+- Each try has 10 seconds, including any reload and any time for which the program is suspended. A symbol has timed out if none of its three tries got an answer, and any of them ran out of time. After three symbols in a row have timed out the model is no longer asked, so the remaining ties are undecided.
 - If the model is still frozen once the results are printed, the program takes up to 20 seconds more to exit. The model's first load has no time limit.

@@ -39,7 +39,7 @@ It exits with 0, or with 1 if a symbol is undecided, 2 if an input is bad and 3 
 
       intercept + close * previous_close + pressure * (buys - sells) / (buys + sells)
 
-If Python crashes, the model is reloaded from its file and the replay carries on from the same symbol.
+If Python crashes, the model is reloaded from its file and the replay carries on from the same symbol. If it doesn't answer in time, it's asked again.
 
 ## What's proved
 The *best prices* are those with the most volume and then the smallest imbalance, of all ticks inside the collar or outside it. For any symbol's orders, tick, collar and reference:
@@ -57,11 +57,11 @@ For any day, whatever the model does:
 - An order that's accepted counts in its own symbol's book, at just the prices that its limit allows. Splitting the files into rows, and accepting every valid row, are only tested.
 - Each symbol is decided once, by the rules above. The model is only asked about a tie, and is told that symbol's previous close and total quantities.
 - A reference is always made from a finite, positive price that the model gave for that symbol. Without one, the tie is left undecided. Rounding the price to a reference is only tested.
-- The model gets at most three tries at a symbol, and all three before it's reported as crashed. Telling a crash from a bad price, and reloading the model, are only tested.
+- The model gets at most three tries at a symbol, and all three before it's reported as crashed or late. Telling a crash from a bad price, and reloading the model, are only tested.
 - The model stops being asked once three symbols in a row have timed out, and for no other reason. That a timeout comes after 10 seconds, and is always counted, is only tested.
 
 The proofs end at each symbol's outcome, before it's written as a row.
 
 **Checked on every call:** the model's price is finite and positive. The proofs rely on that check.
 
-**Also only tested:** the command line, the rows and exit codes, and the Python model. The scripts in test/ compare a day of 5,000 symbols with a second implementation of the rules. They also make the real Python crash many times in a day, give bad prices, answer late and freeze. The freeze takes 50 seconds.
+**Also only tested:** the command line, the rows and exit codes, and the Python model. The scripts in test/ compare a day of 5,000 symbols with a second implementation of the rules. They also make the real Python crash many times in a day, give bad prices, answer late and freeze, and they suspend a replay. The freeze takes 50 seconds. slow/give_up.py freezes it with more ties to come, which takes 110 seconds, so run that one by hand.

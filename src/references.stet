@@ -5,10 +5,11 @@ import ./day { Auction }
 import ./fair_value { FairValue, Features, Model }
 import ./listing { FineAmount, Reference }
 
-// A symbol that crashes the model every time mustn't hold up the rest of the day.
+// A symbol that crashes or stalls the model every time mustn't hold up the rest of the day.
 const max_tries = 3
 
-// A frozen model can't be restarted, and waiting for it at every tie would take hours.
+// A frozen model can't be restarted, and waiting for it at every tie would take hours. This counts
+// symbols that have timed out, and not their tries.
 const max_timeouts_in_a_row = 3
 
 pub type NoReference =
@@ -73,10 +74,10 @@ pub fn References.ask(edit self, auction: Auction) -> Reference {
       or ask_once.calls.size == 3
   }
 
-  // A symbol gets three tries, and only one that lost the model is followed by another.
+  // A symbol gets three tries, and only one that got no answer is followed by another.
   claim FairValue.reference_price.calls.size <= 3
   claim before ask_once {
-    not ask_once returned _ and every ask_once failed reason { reason is :lost }
+    not ask_once returned _ and every ask_once failed reason { reason is :lost | :no_answer }
   }
 
   if @timeouts_in_a_row == max_timeouts_in_a_row { fail NoReference.given_up }
@@ -90,7 +91,8 @@ pub fn References.ask(edit self, auction: Auction) -> Reference {
   reference
 }
 
-// After a crash, the next try reloads the model.
+// After a crash, the next try reloads the model. A timeout is tried again too, since the time also
+// runs while the whole program is suspended.
 fn ask_with_retries(model: Model, auction: Auction) -> Reference {
   features = Features {
     previous_close: F64(auction.listing.terms.previous_close),
@@ -98,11 +100,20 @@ fn ask_with_retries(model: Model, auction: Auction) -> Reference {
     sell_quantity: auction.book.sell_total,
   }
 
+  var has_timed_out = false
   for _ in 0..max_tries {
-    return ask_once(model, auction.listing.terms.symbol, features) catch :lost { continue }
+    return ask_once(model, auction.listing.terms.symbol, features) catch e {
+      match e {
+        :lost => {}
+        :no_answer => has_timed_out = true
+        :refused(_) | :invalid | :given_up => fail e
+      }
+
+      continue
+    }
   }
 
-  fail NoReference.lost
+  fail if has_timed_out { NoReference.no_answer } else { NoReference.lost }
 }
 
 fn ask_once(model: Model, symbol: Str, features: Features) -> Reference {

@@ -52,7 +52,7 @@ test "a price that's not a number is refused" {
   expect references.ask(auction_of("ACME")) fails :invalid
 }
 
-test "a model that's too slow gives no reference, and is given up on at the third time in a row" {
+test "a model that's too slow gives no reference, and is given up on at the third symbol in a row" {
   var references = good_model()
   for _ in 0..2 { expect_timeout(edit references) }
   expect references.ask(auction_of("ACME")) == 10.625
@@ -61,7 +61,7 @@ test "a model that's too slow gives no reference, and is given up on at the thir
 }
 
 fn expect_timeout(edit references: References) {
-  FairValue.reference_price.answer_next(:timed_out)
+  for _ in 0..3 { FairValue.reference_price.answer_next(:timed_out) }
   expect references.ask(auction_of("ACME")) fails :no_answer
 }
 
@@ -166,7 +166,7 @@ fn answer_after(delay_ms: Int, price: F64) -> FairValue.reference_price {
 test "the model has 10 seconds for each answer" with FairValue = FakeModel {} {
   sim.allow_panics(1)
   var references = good_model()
-  plan([:crash, :answer_slowly, :freeze])
+  plan([:crash, :freeze, :answer_slowly, :freeze, :freeze, :freeze])
   expect references.ask(auction_of("ACME")) == 8
   expect references.ask(auction_of("ACME")) fails :no_answer
 }
@@ -182,10 +182,12 @@ test "each symbol gets three tries at a model that crashes" with FairValue = Fak
   expect references.ask(auction_of("ACME")) == 7
 }
 
-// The model crashes at a symbol some times, and then does `next` unless the tries have run out.
-type Crashes = Int where 0 <= it <= 3
-type Ending = Behavior where it != :crash
-data Tie { crashes: Crashes, next: Ending }
+// The model crashes or freezes at a symbol some times, and then does `next` unless the tries have
+// run out.
+type Fault = Behavior where it is :crash | :freeze
+type FaultCount = Int where 0 <= it <= 3
+type Ending = Behavior where it is not :crash | :freeze
+data Tie { faults: [Fault; 3], fault_count: FaultCount, next: Ending }
 type Ties = List<Tie> where it.size <= 20
 
 test "whatever the model does, a day's ties go as NOTES.md says" (ties: Ties)
@@ -198,18 +200,21 @@ test "whatever the model does, a day's ties go as NOTES.md says" (ties: Ties)
       continue
     }
 
-    behaviors = (List.filled(tie.crashes, Behavior.crash) + [tie.next]).first_items(3)
+    var behaviors = List<Behavior>()
+    for fault in tie.faults.first_items(tie.fault_count) { behaviors.push(fault) }
+    if behaviors.size < 3 { behaviors.push(tie.next) }
+    is_missed = tie.fault_count == 3 and tie.faults.has(:freeze)
     plan(behaviors)
     match behaviors[behaviors.size - 1] {
       :answer => expect references.ask(auction_of("ACME")) == 7
       :answer_slowly => expect references.ask(auction_of("ACME")) == 8
       :refuse => expect references.ask(auction_of("ACME")) fails :refused("no")
       :garble => expect references.ask(auction_of("ACME")) fails :invalid
-      :crash => expect references.ask(auction_of("ACME")) fails :lost
-      :freeze => expect references.ask(auction_of("ACME")) fails :no_answer
+      :crash | :freeze if is_missed => expect references.ask(auction_of("ACME")) fails :no_answer
+      :crash | :freeze => expect references.ask(auction_of("ACME")) fails :lost
     }
 
     expect Script.left.is_empty()
-    missed.push(behaviors.has(:freeze))
+    missed.push(is_missed)
   }
 }

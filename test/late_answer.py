@@ -1,5 +1,5 @@
 #!/usr/bin/env python3
-"""Has the real Python miss one answer, and give it while the next symbol is waiting for its own."""
+"""Has the real Python miss each try at one symbol, and answer while the next symbol is waiting for its own."""
 from faulty_model import expect_replay
 
 expect_replay(

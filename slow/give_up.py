@@ -1,0 +1,25 @@
+#!/usr/bin/env python3
+"""Freezes the real Python for good, with several ties still to come. This takes 110 seconds.
+
+Three symbols get three tries of 10 seconds each. The runtime then allows the process 20 more to close.
+
+    stet build && PROGRAM="$PWD/tmp/main" slow/give_up.py
+"""
+import contextlib
+import sys
+import tempfile
+from pathlib import Path
+
+sys.path.append(str(Path(__file__).resolve().parent.parent / "test"))
+
+from faulty_model import expect_replay
+
+LATE = "the model didn't answer in time"
+GIVEN_UP = "the model has stopped answering"
+
+with tempfile.TemporaryDirectory() as folder, contextlib.chdir(folder):
+    expect_replay(
+        ["A", "B", "C", "D", "E", "F", "G"],
+        "if symbol == 'C': signal.raise_signal(signal.SIGSTOP)",
+        undecided={"C": LATE, "D": LATE, "E": LATE, "F": GIVEN_UP, "G": GIVEN_UP},
+    )
