@@ -74,6 +74,14 @@ pub fn References.ask(edit self, auction: Auction) -> Reference {
       or ask_once.calls.size == 3
   }
 
+  // The model is only blamed for what a call to it did. `last_stop` is only called after a panic.
+  claim if fails NoReference.refused(_) { FairValue.reference_price returned :failed(_) }
+  claim if fails NoReference.invalid {
+    FairValue.reference_price returned :malformed or runtime.last_stop called
+  }
+
+  claim if fails NoReference.lost { runtime.last_stop.calls.size == 3 }
+
   // A symbol gets three tries, and only one that got no answer is followed by another.
   claim FairValue.reference_price.calls.size <= 3
   claim before ask_once {
@@ -117,6 +125,10 @@ fn ask_with_retries(model: Model, auction: Auction) -> Reference {
 }
 
 fn ask_once(model: Model, symbol: Str, features: Features) -> Reference {
+  // Unless the call panics, the model is asked, and a price that it gives is used.
+  claim runtime.last_stop called or FairValue.reference_price.calls.size == 1
+  claim runtime.last_stop called or succeeds == (FairValue.reference_price returned :ok(_))
+
   // A crash panics, and so does a price that breaks the operation's guarded claim.
   answer = tasks.isolated(() => model.reference_price(symbol, features)) catch _ {
     broke_claim = runtime.last_stop() is some(stop) and stop.kind == "Ensures"
