@@ -4,6 +4,9 @@
 - **What is clamped into the collar?** SPEC.md can be read as searching only the collar, or as searching every price and clamping the winner. The program clamps the winner. The two readings give the same volume and imbalance, and the same price unless all the best prices lie outside the collar. Then the symbol opens at the collar's nearer edge, by the rule `collar`. For example, take a collar of 9 to 11, a reference of 10, a market buy of 300, and sells of 100 at 9.50 and 1 at 500. Every tick from 9.50 to 11.00 trades the same, and the symbol opens at 11.00, where searching only the collar would give 10.00.
 - **What if orders cross, but only outside the collar?** Clamping would give an opening price at which nothing trades. The program reports the symbol as unopened, with the rule `collar`.
 - **What if a tie needs a reference price, and the model has none to give?** The program doesn't guess. It reports the symbol as undecided, finishes the day and exits with 1.
+- **Is a float precise enough for the model's price?** SPEC.md's "finite and positive" suggests a float, so the model's inputs and its price are floats, each exact up to 15 significant digits. With a tick of 0.000001 and a model that returns the previous close, a close of 9999999999.999997 opens at 9999999999.999996. A formula that comes to 100000000.0050000025 is returned as 100000000.005, so it goes to the lower cent. Exact decimals would avoid both, but the Python would then have to round and limit its own price.
+- **Should a model that's frozen for good cost the rest of the day's ties?** It does now, and the day has to be run again for them, since the runtime only replaces a process that has ended. A new process for each call can be killed, but would load the model again for every tie.
+- **Should an order file that's named twice be refused?** Its orders count twice now, with no warning, which changes volumes and can change prices.
 
 ## Rules that must always hold
 1. No other price in the collar executes more volume than the opening price, and none that executes as much leaves a smaller imbalance.
@@ -21,9 +24,10 @@
 - Bad input stops the replay before any result is printed. That includes a limit that's empty or off the tick, an order for an unlisted symbol, a symbol that's listed or fitted twice, and a malformed model file.
 - A price is printed with as many decimal places as its tick has.
 - The model is only asked when two or more tied prices lie inside the collar, so other symbols need no coefficients.
-- The model works in decimals, so that a float's error doesn't decide between two ticks that are equally near. Its inputs and its price still travel as floats, so each is only exact up to 15 significant digits.
+- The model works in decimals, so that a float's error doesn't decide between two ticks that are equally near.
 - A price that the model returns past the halfway point between two ticks goes to the higher, however little it's past. One above 10,000,000,000 counts as that much.
 - The model has to be a regular file, since it's read again after a crash. The symbols and orders may come through pipes.
 - A symbol gets three tries at a model that crashes or doesn't answer in time. A model file that has changed since the replay began isn't reloaded, so the remaining ties are undecided.
 - Each try has 10 seconds, including any reload and any time for which the program is suspended. A symbol has timed out if none of its three tries got an answer, and any of them ran out of time. After three symbols in a row have timed out the model is no longer asked, so the remaining ties are undecided.
-- If the model is still frozen once the results are printed, the program takes up to 20 seconds more to exit. The model's first load has no time limit.
+- If the model is still frozen at the end of the day, the program waits up to 10 seconds before it prints the results, and up to 10 more before it exits.
+- The model's first load has one try, and no time limit. If Python crashes then, the program exits with 101 and prints no results. It does the same if the helper process that starts Python is killed.

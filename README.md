@@ -30,7 +30,7 @@ The imbalance is positive if buyers are left over, and negative if sellers are.
 | unopened | collar | Orders cross, but nothing trades inside the collar. |
 | undecided | no_reference | There's a tie, and the model gave no reference. Standard error says why. |
 
-It exits with 0, or with 1 if a symbol is undecided, 2 if an input is bad and 3 if the output couldn't be written.
+It exits with 0, or with 1 if a symbol is undecided, 2 if an input is bad, 3 if the output couldn't be written and 101 if the program itself failed.
 
 ## The files
 - **Symbols** are CSV with the columns `symbol`, `tick`, `collar_low`, `collar_high` and `previous_close`.
