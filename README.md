@@ -57,7 +57,7 @@ For any replay that finishes, whatever the model does:
 - An order that's accepted counts in its own symbol's book, at just the prices that its limit allows. Splitting the files into rows, and accepting every valid row, are only tested.
 - Each symbol is decided once, by the rules above. The model is only asked about a tie, and is told that symbol's previous close, as a float, and total quantities.
 - A reference is always made from a finite, positive price that the model gave for that symbol. Without one, the tie is left undecided. That rounding the price to a reference keeps the same tick nearest is only tested.
-- A price that the model gives is always used, unless the call panics. The model is only reported as refusing, giving a bad price, crashing or being late after a call that failed.
+- A price that the model gives in time is always used, unless the call panics. The model is only reported as refusing, giving a bad price, crashing or being late after a call that failed.
 - The model gets at most three tries at a symbol, and all three before it's reported as crashed or late. Telling a crash from a bad price, surviving the crash and reloading the model are only tested.
 - The model's file is checked to be a regular file before it's first loaded.
 - The model stops being asked once three symbols in a row have timed out, and for no other reason. That a timeout comes after 10 seconds, and is always counted, is only tested.
