@@ -4,9 +4,12 @@ import server/scenarios { CommandResult, run_command, start_command, write_file 
 const symbols: [u8] = embed "../testdata/day/symbols.csv"
 const orders: [u8] = embed "../testdata/day/orders.csv"
 const model: [u8] = embed "../testdata/day/model.json"
+const models: [(Str, [u8])] = embed "../testdata/models/"
 
 const inputs = "--symbols symbols --model testdata/day/model.json"
+const symbols_header = "symbol,tick,collar_low,collar_high,previous_close\n"
 const orders_header = "symbol,side,price,quantity\n"
+const results_header = "symbol,status,price,volume,imbalance,rule\n"
 
 const results = """
   symbol,status,price,volume,imbalance,rule
@@ -87,5 +90,31 @@ test "lost output is reported" with scenarios {
     process = start_command("{inputs} orders")
     process.close_output()
     expect process.wait_for_exit(1m) == 3
+  })
+}
+
+// Runs the command with these rows of the symbols file, and a model from testdata/models/.
+fn run_with(symbol_rows: Str, model_name: Str, order_files: Str) -> CommandResult {
+  for (name, contents) in models { write_file("testdata/models/{name}", contents) }
+  write_file("symbols", symbols_header + symbol_rows)
+  run_command("--symbols symbols --model testdata/models/{model_name} {order_files}")
+}
+
+test "an order file that's named twice is refused, but a copy of it counts" with scenarios {
+  with_day(() => {
+    aaa = "AAA,0.01,9,11,10\n"
+    write_file("a.csv", orders_header + "AAA,buy,10.05,300\nAAA,sell,10.00,100\n")
+    for name in ["b.csv", "c.csv"] {
+      write_file(name, orders_header + "AAA,sell,10.00,100\nAAA,sell,10.05,100\n")
+    }
+
+    expect run_with(aaa, "at_close.json", "a.csv b.csv")
+      == CommandResult { stdout: results_header + "AAA,opened,10.05,300,0,volume\n" }
+    expect run_with(aaa, "at_close.json", "a.csv b.csv c.csv")
+      == CommandResult { stdout: results_header + "AAA,opened,10.00,300,0,reference\n" }
+    expect run_with(aaa, "at_close.json", "a.csv b.csv b.csv")
+      == CommandResult { exit_code: 2, stderr: "uncross: b.csv: the order file is named twice\n" }
+    expect run_with(aaa, "at_close.json", "b.csv a.csv ./b.csv")
+      == CommandResult { exit_code: 2, stderr: "uncross: ./b.csv: the order file is named twice\n" }
   })
 }

@@ -26,6 +26,20 @@ echo '{"ACME": {"intercept": 0.005, "close": 1, "pressure": 0}}' > model
 expect_exit 0 "$PROGRAM" --symbols symbols --model model orders
 printf '%s\n' symbol,status,price,volume,imbalance,rule ACME,opened,10.00,100,0,reference | diff - out
 
+# No name gets an order file counted twice. A named pipe is refused before it's waited for.
+ln orders hard_link
+ln -s orders soft_link
+mkfifo order_pipe
+for names in 'orders hard_link' 'orders soft_link' 'orders /dev/stdin' 'order_pipe ./order_pipe'; do
+  expect_exit 2 timeout 20 "$PROGRAM" --symbols symbols --model model $names < orders
+  echo "uncross: ${names#* }: the order file is named twice" | diff - err
+  diff /dev/null out
+done
+
+# Two pipes are two files.
+cat orders | { cat orders | expect_exit 0 "$PROGRAM" --symbols symbols --model model /dev/stdin /dev/fd/3; } 3<&0
+expect_text out ACME,opened,10.00,200,0,reference
+
 echo '{}' > model
 expect_exit 1 "$PROGRAM" --symbols symbols --model model orders
 expect_text out ACME,undecided,,,,no_reference
