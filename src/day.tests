@@ -1,7 +1,8 @@
+import file_details
 import system { FakeDisk }
 import ./book { Order, max_ticks }
 
-with Fs, Disk = FakeDisk.new()
+with Fs, Disk, FileInfo, FileControl = FakeDisk.new()
 
 const symbols_header = "symbol,tick,collar_low,collar_high,previous_close\n"
 const acme = "ACME,0.05,9,11,10\n"
@@ -80,4 +81,38 @@ test "a damaged file is read or refused, and never panics" (position: u16, new_b
   if new_byte is some(byte) { orders[index] = byte } else { orders.truncate(index) }
   outcome = refusal(acme, orders.utf8_lossy())
   expect outcome == "accepted" or outcome.starts_with("orders: ")
+}
+
+// Each row has the names of one file: three spellings, a hard link and a symbolic link.
+const order_files: [[Path; 5]; 3] = [
+  ["a", "./a", "/here/a", "hard_a", "soft_a"],
+  ["b", "./b", "/here/b", "hard_b", "soft_b"],
+  ["c", "./c", "/here/c", "hard_c", "soft_c"],
+]
+
+type FileIndex = Int where 0 <= it < 3
+type NameIndex = Int where 0 <= it < 5
+data Mention { file: FileIndex, name: NameIndex }
+
+fn Mention.path(self) -> Path { order_files[@file][@name] }
+
+test "each order file counts once, or its second name is refused" (mentions: List<Mention>) {
+  io.save("symbols", symbols_header + acme)
+  for names in order_files {
+    // The files are all equal, and so are their rows.
+    io.save(names[0], orders_header + "ACME,buy,10,1\n".repeat(2))
+    file_details.make_hard_link(names[0], names[3])
+    file_details.make_symlink(names[0], names[4])
+  }
+
+  paths = mentions.map(mention => mention.path())
+  for index, mention in mentions {
+    if mentions[..index].any(earlier => earlier.file == mention.file) {
+      expect Day.read("symbols", paths) fails BadInput { message }
+        and message == "{mention.path()}: the order file is named twice"
+      return
+    }
+  }
+
+  expect Day.read("symbols", paths).auctions.values()[0].book.buy_total == 2 * mentions.size
 }
