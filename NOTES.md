@@ -6,7 +6,6 @@
 - **What if a tie needs a reference price, and the model has none to give?** The program doesn't guess. It reports the symbol as undecided, finishes the day and exits with 1.
 - **Is a float precise enough for the model's price?** SPEC.md's "finite and positive" suggests a float, so the model's inputs and its price are floats, each exact up to 15 significant digits. With a tick of 0.000001 and a model that returns the previous close, a close of 9999999999.999997 opens at 9999999999.999996. A formula that comes to 100000000.0050000025 is returned as 100000000.005, so it goes to the lower cent. Exact decimals would avoid both, but the Python would then have to round and limit its own price.
 - **Should a model that's frozen for good cost the rest of the day's ties?** It does now, and the day has to be run again for them, since the runtime only replaces a process that has ended. A new process for each call can be killed, but would load the model again for every tie.
-- **Should an order file that's named twice be refused?** Its orders count twice now, with no warning, which changes volumes and can change prices.
 
 ## Rules that must always hold
 1. No other price in the collar executes more volume than the opening price, and none that executes as much leaves a smaller imbalance.
@@ -15,6 +14,7 @@
 4. A symbol with no crossing orders is reported as unopened, and no symbol opens at a price where nothing trades.
 5. A reference price that isn't finite and positive never decides a price.
 6. Losing the model halfway through doesn't restart the day, or change any symbol's result to a different price.
+7. No order file is counted twice.
 
 ## Other rules
 - The order files hold the orders that are live at the auction. There are no cancels or amendments, and the order of the rows doesn't matter.
@@ -22,6 +22,7 @@
 - Prices and ticks are above 0 and at most 10,000,000,000, with up to 6 decimal places. A collar's low bound may be 0. Quantities are whole numbers, and one side of a symbol can total up to 2^63 - 1.
 - A collar includes its bounds. They needn't be whole ticks, but at least one whole tick has to lie between them.
 - Bad input stops the replay before any result is printed. That includes a limit that's empty or off the tick, an order for an unlisted symbol, a symbol that's listed or fitted twice, and a malformed model file.
+- Two names of one order file, even links, are bad input, and the later name is reported. Separate files with equal contents all count, as do equal rows. Every order file has to exist before the first is read.
 - A price is printed with as many decimal places as its tick has.
 - The model is only asked when two or more tied prices lie inside the collar, so other symbols need no coefficients.
 - The model works in decimals, so that a float's error doesn't decide between two ticks that are equally near.

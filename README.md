@@ -34,7 +34,7 @@ It exits with 0, or with 1 if a symbol is undecided, 2 if an input is bad, 3 if 
 
 ## The files
 - **Symbols** are CSV with the columns `symbol`, `tick`, `collar_low`, `collar_high` and `previous_close`.
-- **Orders** are one or more CSV files with the columns `symbol`, `side` (`buy` or `sell`), `price` (a limit, or `market`) and `quantity`.
+- **Orders** are one or more CSV files with the columns `symbol`, `side` (`buy` or `sell`), `price` (a limit, or `market`) and `quantity`. A file that's named twice is refused.
 - **The model** is a JSON object that gives each symbol an `intercept`, a `close` and a `pressure`. With `buys` and `sells` as the total quantities of the symbol's orders, src/fair_value.py returns
 
       intercept + close * previous_close + pressure * (buys - sells) / (buys + sells)
@@ -55,6 +55,7 @@ The *best prices* are those with the most volume and then the smallest imbalance
 
 For any replay that finishes, whatever the model does:
 - An order that's accepted counts in its own symbol's book, at just the prices that its limit allows. Splitting the files into rows, and accepting every valid row, are only tested.
+- Two order files are taken for the same one exactly when their device and inode match. Looking those up, and then refusing the later name, are only tested.
 - Each symbol is decided once, by the rules above. The model is only asked about a tie, and is told that symbol's previous close, as a float, and total quantities.
 - A reference is always made from a finite, positive price that the model gave for that symbol. Without one, the tie is left undecided. That rounding the price to a reference keeps the same tick nearest is only tested.
 - A price that the model gives in time is always used, unless the call panics. The model is only reported as refusing, giving a bad price, crashing or being late after a call that failed.

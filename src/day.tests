@@ -73,6 +73,10 @@ test "a file without its header is refused" {
 
 test "a missing file is refused" {
   expect Day.read("nowhere", []) fails BadInput { message: "nowhere: no such file or folder" }
+  io.save("symbols", symbols_header)
+  expect Day.read("symbols", ["absent"]) fails BadInput {
+    message: "absent: no such file or folder",
+  }
 }
 
 test "a damaged file is read or refused, and never panics" (position: u16, new_byte: u8?) {

@@ -8,7 +8,7 @@ import io
 import reopen
 import sha256
 import system
-import ./day { BadInput, Day }
+import ./day { BadInput, Day, stat_of }
 import ./fair_value { FairValue, Model }
 import ./replay { Report, replay }
 
@@ -42,8 +42,7 @@ fn load_model(file: Path) -> Model {
 }
 
 fn read_model_file(file: Path) -> List<u8> {
-  stat = io.stat(file) else fail io.error(file, :missing)
-  if stat.kind is not :file {
+  if stat_of(file).kind is not :file {
     fail BadInput { message: "{file}: the model must be a regular file" }
   }
 
