@@ -1,10 +1,6 @@
 # Notes
 
 ## Open questions
-- **What is clamped into the collar?** SPEC.md can be read as searching only the collar, or as searching every price and clamping the winner. The program clamps the winner. The two readings give the same volume and imbalance, and the same price unless all the best prices lie outside the collar. Then the symbol opens at the collar's nearer edge, by the rule `collar`. For example, take a collar of 9 to 11, a reference of 10, a market buy of 300, and sells of 100 at 9.50 and 1 at 500. Every tick from 9.50 to 11.00 trades the same, and the symbol opens at 11.00, where searching only the collar would give 10.00.
-- **What if orders cross, but only outside the collar?** Clamping would give an opening price at which nothing trades. The program reports the symbol as unopened, with the rule `collar`.
-- **What if a tie needs a reference price, and the model has none to give?** The program doesn't guess. It reports the symbol as undecided, finishes the day and exits with 1.
-- **Is a float precise enough for the model's price?** SPEC.md's "finite and positive" suggests a float, so the model's inputs and its price are floats, each exact up to 15 significant digits. With a tick of 0.000001 and a model that returns the previous close, a close of 9999999999.999997 opens at 9999999999.999996. A formula that comes to 100000000.0050000025 is returned as 100000000.005, so it goes to the lower cent. Exact decimals would avoid both, but the Python would then have to round and limit its own price.
 - **Should a model that's frozen for good cost the rest of the day's ties?** It does now, and the day has to be run again for them, since the runtime only replaces a process that has ended. A new process for each call can be killed, but would load the model again for every tie.
 
 ## Rules that must always hold
@@ -20,11 +16,15 @@
 - The order files hold the orders that are live at the auction. There are no cancels or amendments, and the order of the rows doesn't matter.
 - CSV columns are found by name, and other columns are ignored.
 - Prices and ticks are above 0 and at most 10,000,000,000, with up to 6 decimal places. A collar's low bound may be 0. Quantities are whole numbers, and one side of a symbol can total up to 2^63 - 1.
+- Every price is searched, inside the collar or outside it, and the winner is then clamped. Take a collar of 9 to 11, a reference of 10, a market buy of 300, and sells of 100 at 9.50 and 1 at 500. Every tick from 9.50 to 11.00 trades the same, and the symbol opens at 11.00, by the rule `collar`.
+- Orders that cross only outside the collar leave the symbol unopened, by the rule `collar`.
+- A tie with no reference is undecided. The program doesn't guess, but finishes the day and exits with 1.
 - A collar includes its bounds. They needn't be whole ticks, but at least one whole tick has to lie between them.
 - Bad input stops the replay before any result is printed. That includes a limit that's empty or off the tick, an order for an unlisted symbol, a symbol that's listed or fitted twice, and a malformed model file.
 - Two names of one order file, even links, are bad input, and the later name is reported. Separate files with equal contents all count, as do equal rows. Every order file has to exist before the first is read.
 - A price is printed with as many decimal places as its tick has.
 - The model is only asked when two or more tied prices lie inside the collar, so other symbols need no coefficients.
+- The model's inputs and its price are floats, which is precise enough. README.md gives their limit.
 - The model works in decimals, so that a float's error doesn't decide between two ticks that are equally near.
 - A price that the model returns past the halfway point between two ticks goes to the higher, however little it's past. One above 10,000,000,000 counts as that much.
 - The model has to be a regular file, since it's read again after a crash. The symbols and orders may come through pipes.

@@ -39,6 +39,8 @@ It exits with 0, or with 1 if a symbol is undecided, 2 if an input is bad, 3 if 
 
       intercept + close * previous_close + pressure * (buys - sells) / (buys + sells)
 
+The coefficients, the previous close and the model's price pass through floats, so each is exact up to 15 significant digits. Beyond that, a tie can go to another tick than exact arithmetic would choose. With a tick of 0.000001, a reference of 9999999999.999997 opens at 9999999999.999996.
+
 If Python crashes, the model is reloaded from its file and the replay carries on from the same symbol. If it doesn't answer in time, it's asked again.
 
 ## What's proved
