@@ -22,4 +22,5 @@ with tempfile.TemporaryDirectory() as folder, contextlib.chdir(folder):
         ["A", "B", "C", "D", "E", "F", "G"],
         "if symbol == 'C': signal.raise_signal(signal.SIGSTOP)",
         undecided={"C": LATE, "D": LATE, "E": LATE, "F": GIVEN_UP, "G": GIVEN_UP},
+        seconds=120,
     )

@@ -10,6 +10,8 @@ import signal
 import subprocess
 from pathlib import Path
 
+from faulty_model import model_process
+
 EARLY = [f"EARLY{n}" for n in range(50)]
 UNFITTED = [f"UNFITTED{n}" for n in range(1000)]
 LATE = [f"LATE{n}" for n in range(50)]
@@ -34,11 +36,6 @@ def write_day():
     )
 
 
-def children(pid):
-    lists = Path(f"/proc/{pid}/task").glob("*/children")
-    return [int(child) for file in lists for child in file.read_text().split()]
-
-
 def replay_with_crash(before_crash):
     """Returns the rows of results, and the lines of standard error."""
     write_day()
@@ -49,9 +46,7 @@ def replay_with_crash(before_crash):
         first_warning = replay.stderr.readline()
         assert b"UNFITTED0 is undecided" in first_warning, first_warning
         before_crash()
-        [launcher] = children(replay.pid)  # The program forks a copy of itself to start Python.
-        [model] = children(launcher)
-        os.kill(model, signal.SIGKILL)
+        os.kill(model_process(replay), signal.SIGKILL)
         warnings = first_warning + replay.communicate(timeout=120)[1]
     finally:
         replay.kill()

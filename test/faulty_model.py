@@ -3,11 +3,15 @@
 The fault runs in the model's real process, in the middle of a call. So it comes at a known symbol,
 which a signal from outside wouldn't.
 """
+import contextlib
 import json
 import os
 import shutil
+import signal
 import subprocess
+import tempfile
 import textwrap
+from concurrent.futures import ProcessPoolExecutor
 from dataclasses import dataclass
 from pathlib import Path
 
@@ -40,7 +44,10 @@ class Replay:
 def build_with(fault):
     program = Path(os.environ["PROGRAM"])
     shutil.rmtree("build", ignore_errors=True)
-    shutil.copytree(f"{program}.foreign", f"build/{program.name}.foreign", symlinks=True)
+    original, copy = Path(f"{program}.foreign"), Path(f"build/{program.name}.foreign")
+    shutil.copytree(original, copy, symlinks=True, ignore=shutil.ignore_patterns("stet-python.*"))
+    [interpreter] = original.glob("stet-python.*")  # It's large, so the copies share it.
+    (copy / interpreter.name).symlink_to(interpreter)
     [glue] = Path("build").glob("**/fair_value.py")
     glue.write_text(glue.read_text() + PLANTED.format(fault=textwrap.indent(fault, "    ")))
     shutil.rmtree(glue.parent / "__pycache__", ignore_errors=True)  # Or its compiled copy would run.
@@ -62,25 +69,42 @@ def write_day(tied):
     )
 
 
-def replay(tied, fault):
-    """The day has the symbols in `tied`, and then one that needs no model.
+@contextlib.contextmanager
+def start_replay(orders="orders", program=None):
+    """Nothing that the replay started outlives the block, even if it's frozen."""
+    command = [program or os.environ["PROGRAM"], "--symbols", "symbols", "--model", "model", orders]
+    replay = subprocess.Popen(command, stdout=subprocess.PIPE, stderr=subprocess.PIPE, text=True, process_group=0)
+    try:
+        yield replay
+    finally:
+        with contextlib.suppress(ProcessLookupError):
+            os.killpg(replay.pid, signal.SIGKILL)
 
-    `fault` is Python that can read `symbol`, and `call_number`, which is 1 again in each new process.
-    """
-    write_day(tied)
-    command = [build_with(fault), "--symbols", "symbols", "--model", "model", "orders"]
-    done = subprocess.run(command, capture_output=True, text=True, timeout=120)
+
+def children(pid):
+    lists = Path(f"/proc/{pid}/task").glob("*/children")
+    return [int(child) for file in lists for child in file.read_text().split()]
+
+
+def model_process(replay):
+    [launcher] = children(replay.pid)  # The program forks a copy of itself to start Python.
+    [model] = children(launcher)
+    return model
+
+
+def finish(replay, seconds):
+    output, errors = replay.communicate(timeout=seconds)
     return Replay(
-        exit_code=done.returncode,
-        rows=done.stdout.splitlines()[1:],
-        warnings=[line for line in done.stderr.splitlines() if line.startswith("uncross:")],
-        crashes=done.stderr.count("starts a new one"),
+        exit_code=replay.returncode,
+        rows=output.splitlines()[1:],
+        warnings=[line for line in errors.splitlines() if line.startswith("uncross:")],
+        crashes=errors.count("starts a new one"),
     )
 
 
-def expect_replay(tied, fault, undecided={}, crashes=0):
+def expected_replay(tied, undecided, crashes):
     """`undecided` gives the reason for each symbol that's lost. All others open as on a good day."""
-    expected = Replay(
+    return Replay(
         exit_code=1 if undecided else 0,
         rows=[
             f"{symbol},undecided,,,,no_reference" if symbol in undecided else f"{symbol},opened,10.{n:02},100,0,reference"
@@ -90,5 +114,32 @@ def expect_replay(tied, fault, undecided={}, crashes=0):
         warnings=[f"uncross: {symbol} is undecided: {reason}" for symbol, reason in undecided.items()],
         crashes=crashes,
     )
-    actual = replay(tied, fault)
+
+
+def expect_good_day(replay, tied, crashes=1):
+    """The model was lost, but no row changes, and the replay ends within a minute."""
+    actual, expected = finish(replay, 60), expected_replay(tied, {}, crashes)
+    assert actual == expected, f"expected {expected}\nbut got {actual}"
+
+
+def expect_replay(tied, fault, undecided={}, crashes=0, seconds=60):
+    """The day has the symbols in `tied`, and then one that needs no model.
+
+    `fault` is Python that can read `symbol`, and `call_number`, which is 1 again in each new process.
+    """
+    write_day(tied)
+    with start_replay(program=build_with(fault)) as replay:
+        actual, expected = finish(replay, seconds), expected_replay(tied, undecided, crashes)
     assert actual == expected, f"with the fault {fault!r}\nexpected {expected}\nbut got {actual}"
+
+
+def in_own_folder(case):
+    test, *arguments = case
+    with tempfile.TemporaryDirectory() as folder, contextlib.chdir(folder):
+        test(*arguments)
+
+
+def side_by_side(*cases):
+    """Each case is a function and its arguments. They mostly wait, so they all run at once."""
+    with ProcessPoolExecutor(len(cases)) as pool:
+        list(pool.map(in_own_folder, cases))

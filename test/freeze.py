@@ -1,14 +1,49 @@
 #!/usr/bin/env python3
-"""Freezes the real Python for good. slow/give_up.py freezes it at every call."""
-from faulty_model import expect_replay
+"""Freezes the real Python for good, in each way and at each stage. slow/give_up.py freezes it at every call."""
+import os
+import signal
+from pathlib import Path
 
-# One freeze changes no row.
-expect_replay(["A", "B", "C", "D"], "if call_number == 3: signal.raise_signal(signal.SIGSTOP)", crashes=1)
+from faulty_model import expect_good_day, expect_replay, model_process, side_by_side, start_replay, write_day
 
-# A symbol that freezes it every time gets three tries, and costs no other symbol its price.
-expect_replay(
-    ["A", "B", "C", "D"],
-    "if symbol == 'C': signal.raise_signal(signal.SIGSTOP)",
-    undecided={"C": "the model didn't answer in time"},
-    crashes=3,
+TIED = ["A", "B", "C", "D"]
+STOP = "signal.raise_signal(signal.SIGSTOP)"
+
+FREEZES = [
+    STOP,
+    "sum(itertools.repeat(0))",  # This keeps the interpreter's lock.
+    "time.sleep(1000)",  # This holds up one call.
+    "Model.reference_price = lambda *_: time.sleep(1000); time.sleep(1000)",  # This holds up later ones too.
+]
+
+
+def during_a_call(freeze, call_number):
+    expect_replay(TIED, f"if call_number == {call_number}: {freeze}", crashes=1)
+
+
+def after_the_last_call():
+    expect_replay(TIED, f"if symbol == 'D': Model.close = lambda _: {STOP}")
+
+
+def between_calls():
+    """The orders come through a pipe, so the replay waits between its load and its first tie."""
+    write_day(TIED)
+    os.mkfifo("pipe")
+    with start_replay("pipe") as replay:
+        with open("pipe", "w") as pipe:
+            os.kill(model_process(replay), signal.SIGSTOP)
+            pipe.write(Path("orders").read_text())
+        expect_good_day(replay, TIED)
+
+
+def at_every_try():
+    """The symbol gets three tries, and costs no other symbol its price."""
+    expect_replay(TIED, f"if symbol == 'C': {STOP}", undecided={"C": "the model didn't answer in time"}, crashes=3)
+
+
+side_by_side(
+    *[(during_a_call, freeze, call_number) for freeze in FREEZES for call_number in [3, 4]],
+    (after_the_last_call,),
+    (between_calls,),
+    (at_every_try,),
 )
