@@ -1,7 +1,7 @@
 # Notes
 
 ## Open questions
-- **Should a model that's frozen for good cost the rest of the day's ties?** It does now, and the day has to be run again for them, since the runtime only replaces a process that has ended. A new process for each call can be killed, but would load the model again for every tie.
+None.
 
 ## Rules that must always hold
 1. No other price in the collar executes more volume than the opening price, and none that executes as much leaves a smaller imbalance.
@@ -11,6 +11,7 @@
 5. A reference price that isn't finite and positive never decides a price.
 6. Losing the model halfway through doesn't restart the day, or change any symbol's result to a different price.
 7. No order file is counted twice.
+8. While its file is unchanged, one crash or freeze of the model changes no row.
 
 ## Other rules
 - The order files hold the orders that are live at the auction. There are no cancels or amendments, and the order of the rows doesn't matter.
@@ -29,6 +30,6 @@
 - A price that the model returns past the halfway point between two ticks goes to the higher, however little it's past. One above 10,000,000,000 counts as that much.
 - The model has to be a regular file, since it's read again after a crash. The symbols and orders may come through pipes.
 - A symbol gets three tries at a model that crashes or doesn't answer in time. A model file that has changed since the replay began isn't reloaded, so the remaining ties are undecided.
-- Each try has 10 seconds, including any reload and any time for which the program is suspended. A symbol has timed out if none of its three tries got an answer, and any of them ran out of time. After three symbols in a row have timed out the model is no longer asked, so the remaining ties are undecided.
-- If the model is still frozen at the end of the day, the program waits up to 10 seconds before it prints the results, and up to 10 more before it exits.
+- Each try has 10 seconds, including any reload. A pause of the whole replay counts as one second at most. When a try runs out of time, Python is killed, and the next try starts it again. A symbol has timed out if none of its three tries got an answer, and any of them ran out of time. After three symbols in a row have timed out the model is no longer asked, so the remaining ties are undecided.
+- If the model freezes after its last answer, the program waits up to 10 seconds before it prints the results. The exit code doesn't change.
 - The model's first load has one try, and no time limit. If Python crashes then, the program exits with 101 and prints no results. It does the same if the helper process that starts Python is killed.

@@ -41,7 +41,7 @@ It exits with 0, or with 1 if a symbol is undecided, 2 if an input is bad, 3 if 
 
 The coefficients, the previous close and the model's price pass through floats, so each is exact up to 15 significant digits. Beyond that, a tie can go to another tick than exact arithmetic would choose. With a tick of 0.000001, a reference of 9999999999.999997 opens at 9999999999.999996.
 
-If Python crashes, the model is reloaded from its file and the replay carries on from the same symbol. If it doesn't answer in time, it's asked again.
+If Python crashes, the model is reloaded from its file and the replay carries on from the same symbol. If it doesn't answer in 10 seconds, it's killed and replaced in the same way. Finding its process needs Linux's /proc. Without that, a frozen model leaves the remaining ties undecided.
 
 ## What's proved
 The *best prices* are those with the most volume and then the smallest imbalance, of all ticks inside the collar or outside it. For any symbol's orders, tick, collar and reference:
@@ -62,6 +62,7 @@ For any replay that finishes, whatever the model does:
 - A reference is always made from a finite, positive price that the model gave for that symbol. Without one, the tie is left undecided. That rounding the price to a reference keeps the same tick nearest is only tested.
 - A price that the model gives in time is always used, unless the call panics. The model is only reported as refusing, giving a bad price, crashing or being late after a call that failed.
 - The model gets at most three tries at a symbol, and all three before it's reported as crashed or late. Telling a crash from a bad price, surviving the crash and reloading the model are only tested.
+- During the ties, Python is only killed after a try that got no answer in time, and always after one. Finding its process, and sparing all others, are only tested.
 - The model's file is checked to be a regular file before it's first loaded.
 - The model stops being asked once three symbols in a row have timed out, and for no other reason. That a timeout comes after 10 seconds, and is always counted, is only tested.
 
@@ -69,4 +70,4 @@ The proofs end at each symbol's outcome, before it's written as a row.
 
 **Checked on every call:** the model's price is finite and positive. The proofs rely on that check.
 
-**Also only tested:** the command line, the rows and exit codes, and the Python model. The scripts in test/ compare a day of 5,000 symbols with a second implementation of the rules. They also make the real Python crash many times in a day, give bad prices, answer late and freeze, and they suspend a replay. The freeze takes 50 seconds. slow/give_up.py freezes it with more ties to come, which takes 110 seconds, so run that one by hand.
+**Also only tested:** the command line, the rows and exit codes, and the Python model. The scripts in test/ compare a day of 5,000 symbols with a second implementation of the rules. They also make the real Python crash many times in a day, give bad prices, answer late and freeze, and they suspend a replay. slow/give_up.py freezes it at every call, which takes 90 seconds, so run that one by hand.

@@ -1,7 +1,7 @@
 #!/usr/bin/env python3
-"""Freezes the real Python for good, with several ties still to come. This takes 110 seconds.
+"""Freezes the real Python at every call, with several ties still to come. This takes 90 seconds.
 
-Three symbols get three tries of 10 seconds each. The runtime then allows the process 20 more to close.
+Three symbols get three tries of 10 seconds each.
 
     stet build && PROGRAM="$PWD/tmp/main" slow/give_up.py
 """
@@ -20,7 +20,8 @@ GIVEN_UP = "the model has stopped answering"
 with tempfile.TemporaryDirectory() as folder, contextlib.chdir(folder):
     expect_replay(
         ["A", "B", "C", "D", "E", "F", "G"],
-        "if symbol == 'C': signal.raise_signal(signal.SIGSTOP)",
+        "if symbol >= 'C': signal.raise_signal(signal.SIGSTOP)",
         undecided={"C": LATE, "D": LATE, "E": LATE, "F": GIVEN_UP, "G": GIVEN_UP},
+        crashes=9,
         seconds=120,
     )

@@ -12,7 +12,8 @@ pub port FairValue {
   // Fails unless the file has this SHA-256, in hex.
   Model.load(file: grants.Readable, sha256: Str) -> Model fails glue.LibraryError
 
-  Model.reference_price(self, symbol: Str, features: Features) readonly within 10s
+  // Call this inside `model_process.in_time`.
+  Model.reference_price(self, symbol: Str, features: Features) readonly within forever
     -> ok(F64) | failed(glue.LibraryError)
     guarded claim if result is :ok(price) { price.is_finite() and price > 0.0 }
 }

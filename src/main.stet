@@ -8,6 +8,7 @@ import io
 import reopen
 import sha256
 import system
+import tasks
 import ./day { BadInput, Day, stat_of }
 import ./fair_value { FairValue, Model }
 import ./replay { Report, replay }
@@ -55,7 +56,11 @@ fn run(options: Options) -> Report {
   replay(day, model)
 }
 
-fn main() -> u8 {
+// Returning would wait for Python to end, and exit with 101 if it had frozen since its last call.
+// It has nothing to save.
+fn main() -> u8 { tasks.quit(run_and_print()) }
+
+fn run_and_print() -> u8 {
   options = cli.read<Options>("uncross") catch e { return cli.report(e) }
   report = run(options) catch e {
     return io.report(bad_input, "uncross: {system.unquoted_line(e.message)}")

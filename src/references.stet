@@ -1,15 +1,16 @@
-// Gets reference prices from the fair-value model, which may crash or answer badly.
+// Gets reference prices from the fair-value model, which may crash, freeze or answer badly.
 import runtime
 import tasks
 import ./day { Auction }
 import ./fair_value { FairValue, Features, Model }
 import ./listing { FineAmount, Reference }
+import ./model_process { ModelProcess, in_time }
 
 // A symbol that crashes or stalls the model every time mustn't hold up the rest of the day.
 const max_tries = 3
 
-// A frozen model can't be restarted, and waiting for it at every tie would take hours. This counts
-// symbols that have timed out, and not their tries.
+// Waiting at every tie for a model that always freezes would take hours. This counts symbols that
+// have timed out, and not their tries.
 const max_timeouts_in_a_row = 3
 
 pub type NoReference =
@@ -99,8 +100,7 @@ pub fn References.ask(edit self, auction: Auction) -> Reference {
   reference
 }
 
-// After a crash, the next try reloads the model. A timeout is tried again too, since the time also
-// runs while the whole program is suspended.
+// After a crash or a freeze, the next try reloads the model.
 fn ask_with_retries(model: Model, auction: Auction) -> Reference {
   features = Features {
     previous_close: F64(auction.listing.terms.previous_close),
@@ -129,8 +129,11 @@ fn ask_once(model: Model, symbol: Str, features: Features) -> Reference {
   claim runtime.last_stop called or FairValue.reference_price.calls.size == 1
   claim runtime.last_stop called or succeeds == (FairValue.reference_price returned :ok(_))
 
+  // The model is killed if it doesn't answer in time, and for nothing else.
+  claim (ModelProcess.kill called) == (fails NoReference.no_answer)
+
   // A crash panics, and so does a price that breaks the operation's guarded claim.
-  answer = tasks.isolated(() => model.reference_price(symbol, features)) catch _ {
+  answer = tasks.isolated(() => in_time(() => model.reference_price(symbol, features))) catch _ {
     broke_claim = runtime.last_stop() is some(stop) and stop.kind == "Ensures"
     fail if broke_claim { NoReference.invalid } else { NoReference.lost }
   }
@@ -139,7 +142,10 @@ fn ask_once(model: Model, symbol: Str, features: Features) -> Reference {
     :ok(price) => to_reference(price)
     :failed(error) => fail NoReference.refused(error.message)
     :malformed => fail NoReference.invalid
-    :timed_out | :canceled => fail NoReference.no_answer
+    :timed_out | :canceled => {
+      _ = ModelProcess.kill()
+      fail NoReference.no_answer
+    }
   }
 }
 

@@ -10,6 +10,14 @@ import ./plain
 
 const good: [u8] = embed "../testdata/models/good.json"
 
+type SparedProcess {}
+
+SparedProcess is ModelProcess {
+  fn kill(self) -> ModelProcess.kill { :done }
+}
+
+with ModelProcess = SparedProcess {}
+
 fn good_model() -> References {
   digest = codec.hex(sha256.sha256(good))
   References(Model.load(grants.readable("testdata/models/good.json"), digest))
@@ -169,6 +177,7 @@ test "the model has 10 seconds for each answer" with FairValue = FakeModel {} {
   plan([:crash, :freeze, :answer_slowly, :freeze, :freeze, :freeze])
   expect references.ask(auction_of("ACME")) == 8
   expect references.ask(auction_of("ACME")) fails :no_answer
+  expect ModelProcess.kill.calls.size == 4
 }
 
 test "each symbol gets three tries at a model that crashes" with FairValue = FakeModel {} {

@@ -4,7 +4,7 @@ import os
 import signal
 from pathlib import Path
 
-from faulty_model import expect_good_day, expect_replay, model_process, side_by_side, start_replay, write_day
+from faulty_model import build_with, expect_good_day, expect_replay, model_process, side_by_side, start_replay, write_day
 
 TIED = ["A", "B", "C", "D"]
 STOP = "signal.raise_signal(signal.SIGSTOP)"
@@ -41,9 +41,20 @@ def at_every_try():
     expect_replay(TIED, f"if symbol == 'C': {STOP}", undecided={"C": "the model didn't answer in time"}, crashes=3)
 
 
+def beside_other_processes():
+    """A shell can leave the program with children that aren't its own, here a filter of its output."""
+    write_day(TIED)
+    program = build_with(f"if call_number == 3: {STOP}")
+    Path("filtered").write_text(f'#!/bin/bash\nexec {program} "$@" > >(cat | cat)\n')
+    Path("filtered").chmod(0o755)
+    with start_replay(program="./filtered") as replay:
+        expect_good_day(replay, TIED)
+
+
 side_by_side(
     *[(during_a_call, freeze, call_number) for freeze in FREEZES for call_number in [3, 4]],
     (after_the_last_call,),
     (between_calls,),
     (at_every_try,),
+    (beside_other_processes,),
 )
