@@ -19,7 +19,7 @@ PLANTED = """
 
 import itertools, os, signal, time
 
-real_reference_price = Model.reference_price
+real_load, real_reference_price = Model.load, Model.reference_price
 call_numbers = itertools.count(1)
 
 def reference_price(self, symbol, features):
@@ -27,7 +27,12 @@ def reference_price(self, symbol, features):
 {fault}
     return real_reference_price(self, symbol, features)
 
+def load(*arguments):
+{at_load}
+    return real_load(*arguments)
+
 Model.reference_price = reference_price
+Model.load = staticmethod(load)
 """
 
 SOLE = "SOLE,opened,10.00,5,0,volume"
@@ -41,7 +46,7 @@ class Replay:
     crashes: int
 
 
-def build_with(fault):
+def build_with(fault="pass", at_load="pass"):
     program = Path(os.environ["PROGRAM"])
     shutil.rmtree("build", ignore_errors=True)
     original, copy = Path(f"{program}.foreign"), Path(f"build/{program.name}.foreign")
@@ -49,7 +54,8 @@ def build_with(fault):
     [interpreter] = original.glob("stet-python.*")  # It's large, so the copies share it.
     (copy / interpreter.name).symlink_to(interpreter)
     [glue] = Path("build").glob("**/fair_value.py")
-    glue.write_text(glue.read_text() + PLANTED.format(fault=textwrap.indent(fault, "    ")))
+    planted = PLANTED.format(fault=textwrap.indent(fault, "    "), at_load=textwrap.indent(at_load, "    "))
+    glue.write_text(glue.read_text() + planted)
     shutil.rmtree(glue.parent / "__pycache__", ignore_errors=True)  # Or its compiled copy would run.
     return shutil.copy(program, "build")
 
