@@ -79,7 +79,7 @@ def write_day(tied):
 def start_replay(orders="orders", program=None):
     """Nothing that the replay started outlives the block, even if it's frozen."""
     command = [program or os.environ["PROGRAM"], "--symbols", "symbols", "--model", "model", orders]
-    replay = subprocess.Popen(command, stdout=subprocess.PIPE, stderr=subprocess.PIPE, text=True, process_group=0)
+    replay = subprocess.Popen(command, stdout=subprocess.PIPE, stderr=subprocess.PIPE, bufsize=0, process_group=0)
     try:
         yield replay
     finally:
@@ -99,7 +99,7 @@ def model_process(replay):
 
 
 def finish(replay, seconds):
-    output, errors = replay.communicate(timeout=seconds)
+    output, errors = (stream.decode() for stream in replay.communicate(timeout=seconds))
     return Replay(
         exit_code=replay.returncode,
         rows=output.splitlines()[1:],
@@ -120,12 +120,6 @@ def expected_replay(tied, undecided, crashes):
         warnings=[f"uncross: {symbol} is undecided: {reason}" for symbol, reason in undecided.items()],
         crashes=crashes,
     )
-
-
-def expect_good_day(replay, tied, crashes=1):
-    """The model was lost, but no row changes, and the replay ends within a minute."""
-    actual, expected = finish(replay, 60), expected_replay(tied, {}, crashes)
-    assert actual == expected, f"expected {expected}\nbut got {actual}"
 
 
 def expect_replay(tied, fault, undecided={}, crashes=0, seconds=60):

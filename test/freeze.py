@@ -4,7 +4,8 @@ import os
 import signal
 from pathlib import Path
 
-from faulty_model import build_with, expect_good_day, expect_replay, model_process, side_by_side, start_replay, write_day
+from faulty_model import build_with, expect_replay, expected_replay, finish
+from faulty_model import model_process, side_by_side, start_replay, write_day
 
 TIED = ["A", "B", "C", "D"]
 STOP = "signal.raise_signal(signal.SIGSTOP)"
@@ -33,7 +34,7 @@ def between_calls():
         with open("pipe", "w") as pipe:
             os.kill(model_process(replay), signal.SIGSTOP)
             pipe.write(Path("orders").read_text())
-        expect_good_day(replay, TIED)
+        assert finish(replay, 60) == expected_replay(TIED, {}, crashes=1)
 
 
 def at_every_try():
@@ -48,7 +49,7 @@ def beside_other_processes():
     Path("filtered").write_text(f'#!/bin/bash\nexec {program} "$@" > >(cat | cat)\n')
     Path("filtered").chmod(0o755)
     with start_replay(program="./filtered") as replay:
-        expect_good_day(replay, TIED)
+        assert finish(replay, 60) == expected_replay(TIED, {}, crashes=1)
 
 
 side_by_side(
