@@ -1,7 +1,7 @@
 # Notes
 
 ## Open questions
-None.
+- **Is it acceptable that Python's own start isn't protected?** The runtime starts Python before any of the program's code runs, which takes about 30 ms. A crash just then exits with 2, and so does a freeze, after five minutes. Neither prints results, and they're the one exception to rule 8. The load that follows has its three tries, and so does every later start. Covering the first would take a second program to watch this one.
 
 ## Rules that must always hold
 1. No other price in the collar executes more volume than the opening price, and none that executes as much leaves a smaller imbalance.
@@ -28,8 +28,9 @@ None.
 - The model's inputs and its price are floats, which is precise enough. README.md gives their limit.
 - The model works in decimals, so that a float's error doesn't decide between two ticks that are equally near.
 - A price that the model returns past the halfway point between two ticks goes to the higher, however little it's past. One above 10,000,000,000 counts as that much.
-- The model has to be a regular file, since it's read again after a crash. The symbols and orders may come through pipes.
+- The model has to be a regular file, since it's read again after a crash or a freeze. The symbols and orders may come through pipes.
 - A symbol gets three tries at a model that crashes or doesn't answer in time. A model file that has changed since the replay began isn't reloaded, so the remaining ties are undecided.
 - Each try has 10 seconds, including any reload. A pause of the whole replay counts as one second at most. When a try runs out of time, Python is killed, and the next try starts it again. A symbol has timed out if none of its three tries got an answer, and any of them ran out of time. After three symbols in a row have timed out the model is no longer asked, so the remaining ties are undecided.
-- If the model freezes after its last answer, the program waits up to 10 seconds before it prints the results. The exit code doesn't change.
-- The model's first load has one try, and no time limit. If Python crashes then, the program exits with 101 and prints no results. It does the same if the helper process that starts Python is killed.
+- The program doesn't wait for Python to end, so a crash or a freeze after its last answer has no effect.
+- The model's first load has three tries too, of 10 seconds each. If all fail, the program exits with 2, prints no results and names the model file. A malformed model is refused at the first try.
+- If the helper process that starts Python is killed, the program may exit with 101.

@@ -30,7 +30,7 @@ The imbalance is positive if buyers are left over, and negative if sellers are.
 | unopened | collar | Orders cross, but nothing trades inside the collar. |
 | undecided | no_reference | There's a tie, and the model gave no reference. Standard error says why. |
 
-It exits with 0, or with 1 if a symbol is undecided, 2 if an input is bad, 3 if the output couldn't be written and 101 if the program itself failed.
+It exits with 0, or with 1 if a symbol is undecided, 2 if an input is bad or the model couldn't be loaded, 3 if the output couldn't be written and 101 if the program itself failed.
 
 ## The files
 - **Symbols** are CSV with the columns `symbol`, `tick`, `collar_low`, `collar_high` and `previous_close`.
@@ -60,9 +60,10 @@ For any replay that finishes, whatever the model does:
 - Two order files are taken for the same one exactly when their device and inode match. Looking those up, and then refusing the later name, are only tested.
 - Each symbol is decided once, by the rules above. The model is only asked about a tie, and is told that symbol's previous close, as a float, and total quantities.
 - A reference is always made from a finite, positive price that the model gave for that symbol. Without one, the tie is left undecided. That rounding the price to a reference keeps the same tick nearest is only tested.
-- A price that the model gives in time is always used, unless the call panics. The model is only reported as refusing, giving a bad price, crashing or being late after a call that failed.
+- A price that the model gives in time is always used, unless the call panics. The model is only reported as refusing, giving a bad price, crashing or being late after a call or a reload that failed.
 - The model gets at most three tries at a symbol, and all three before it's reported as crashed or late. Telling a crash from a bad price, surviving the crash and reloading the model are only tested.
 - During the ties, Python is only killed after a try that got no answer in time, and always after one. Finding its process, and sparing all others, are only tested.
+- The first load gets at most three tries, and all three unless the model is refused, which ends them. Surviving a crash or a freeze there is only tested.
 - The model's file is checked to be a regular file before it's first loaded.
 - The model stops being asked once three symbols in a row have timed out, and for no other reason. That a timeout comes after 10 seconds, and is always counted, is only tested.
 
@@ -70,4 +71,4 @@ The proofs end at each symbol's outcome, before it's written as a row.
 
 **Checked on every call:** the model's price is finite and positive. The proofs rely on that check.
 
-**Also only tested:** the command line, the rows and exit codes, and the Python model. The scripts in test/ compare a day of 5,000 symbols with a second implementation of the rules. They also make the real Python crash many times in a day, give bad prices, answer late and freeze, and they suspend a replay. slow/give_up.py freezes it at every call, which takes 90 seconds, so run that one by hand.
+**Also only tested:** the command line, the rows and exit codes, and the Python model. The scripts in test/ compare a day of 5,000 symbols with a second implementation of the rules. They also make the real Python crash many times in a day, give bad prices, answer late and freeze, in its first load too, and they suspend a replay. slow/give_up.py freezes it at every call, which takes 90 seconds, so run that one by hand.

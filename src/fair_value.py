@@ -12,7 +12,7 @@ import math
 from dataclasses import dataclass, fields
 from decimal import Decimal
 
-from stet import Features
+from stet import Answer, Features
 
 
 @dataclass(frozen=True)
@@ -77,3 +77,17 @@ class Model:
         if total:
             price += as_written(fit.pressure) * (features.buy_quantity - features.sell_quantity) / total
         return float(price)
+
+
+loaded: Model | None = None
+
+
+def load(file: str, sha256: str) -> None:
+    global loaded
+    loaded = Model.load(file, sha256)
+
+
+def reference_price(symbol: str, features: Features) -> Answer:
+    if loaded is None:
+        return Answer.not_loaded
+    return Answer.price(loaded.reference_price(symbol, features))

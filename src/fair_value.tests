@@ -9,8 +9,9 @@ fn digest_of(name: Str) -> Text {
   codec.hex(sha256.sha256(contents))
 }
 
-fn good_model() -> Model {
-  Model.load(grants.readable("testdata/models/good.json"), digest_of("good.json"))
+fn load_good_model() {
+  expect FairValue.load(grants.readable("testdata/models/good.json"), digest_of("good.json"))
+    is :ok(_)
 }
 
 fn features(buy_quantity: Int, sell_quantity: Int) -> Features {
@@ -18,20 +19,20 @@ fn features(buy_quantity: Int, sell_quantity: Int) -> Features {
 }
 
 test "the reference leans toward the heavier side" {
-  model = good_model()
-  expect model.reference_price("ACME", features(300, 100)) == :ok(10.625)
-  expect model.reference_price("ACME", features(100, 300)) == :ok(10.375)
-  expect model.reference_price("ACME", features(0, 0)) == :ok(10.5)
+  load_good_model()
+  expect FairValue.reference_price("ACME", features(300, 100)) == :ok(:price(10.625))
+  expect FairValue.reference_price("ACME", features(100, 300)) == :ok(:price(10.375))
+  expect FairValue.reference_price("ACME", features(0, 0)) == :ok(:price(10.5))
 }
 
 test "a symbol without coefficients has no reference" {
-  expect good_model().reference_price("ZINC", features(1, 1)) is :failed(error)
+  load_good_model()
+  expect FairValue.reference_price("ZINC", features(1, 1)) is :failed(error)
     and error.message == "LookupError: the model file has no coefficients for this symbol"
 }
 
 fn refusal(file: grants.Readable, sha256: Str) -> Text {
-  _ = Model.load(file, sha256) catch e { return e.message }
-  "accepted"
+  if FairValue.load(file, sha256) is :failed(error) { error.message } else { "accepted" }
 }
 
 test "a file that has changed is refused" {

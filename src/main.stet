@@ -2,15 +2,13 @@
 //
 // Replays a day's opening auctions, and prints each symbol's result as CSV.
 import cli
-import codec
-import grants
 import io
-import reopen
-import sha256
 import system
 import tasks
-import ./day { BadInput, Day, stat_of }
-import ./fair_value { FairValue, Model }
+import ./day { Day }
+import ./fair_value { FairValue }
+import ./model_file { ModelFile }
+import ./references { References }
 import ./replay { Report, replay }
 
 // Replays a day's opening auctions, and prints each symbol's opening price.
@@ -28,32 +26,15 @@ const some_undecided: u8 = 1
 const bad_input: u8 = 2
 const output_lost: u8 = 3
 
-// A reload is given the same digest, so a day is never priced by two different models.
-fn load_model(file: Path) -> Model {
+fn run(options: Options) -> Report {
   // Each load reads the file again. A second read of a pipe would find it empty, or wait forever.
   claim before FairValue.load {
-    any io.stat(path) returned some(stat) { path == file and stat.kind is :file }
+    any io.stat(path) returned some(stat) { path == options.model.path() and stat.kind is :file }
   }
 
-  contents = read_model_file(file) catch io.Error(e) { fail BadInput { message: e.unquoted() } }
-  digest = codec.hex(sha256.sha256(contents))
-  reopen.after_crash(() => Model.load(grants.readable(file), digest)) catch e {
-    fail BadInput { message: "{file}: {e.message}" }
-  }
-}
-
-fn read_model_file(file: Path) -> List<u8> {
-  if stat_of(file).kind is not :file {
-    fail BadInput { message: "{file}: the model must be a regular file" }
-  }
-
-  io.read(file)
-}
-
-fn run(options: Options) -> Report {
-  model = load_model(options.model.path())
+  references = References.load(ModelFile.read(options.model.path()))
   day = Day.read(options.symbols.path(), options.orders.map(file => file.path()))
-  replay(day, model)
+  replay(day, references)
 }
 
 // Returning would wait for Python to end, and exit with 101 if it had frozen since its last call.

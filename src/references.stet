@@ -1,9 +1,11 @@
 // Gets reference prices from the fair-value model, which may crash, freeze or answer badly.
 import runtime
+import system
 import tasks
-import ./day { Auction }
-import ./fair_value { FairValue, Features, Model }
+import ./day { Auction, BadInput }
+import ./fair_value { FairValue, Features }
 import ./listing { FineAmount, Reference }
+import ./model_file { ModelFile }
 import ./model_process { ModelProcess, in_time }
 
 // A symbol that crashes or stalls the model every time mustn't hold up the rest of the day.
@@ -30,15 +32,40 @@ pub fn NoReference.message(self) -> Text {
   }
 }
 
-pub type References { model: Model, timeouts_in_a_row: Int = 0 }
+pub type References { file: ModelFile, timeouts_in_a_row: Int = 0 }
   claim 0 <= @timeouts_in_a_row <= 3
 
-// The model has to come from `reopen.after_crash`, or a crash would end the program.
-pub fn References.new(take model: Model) -> References { References { model } }
+// Makes the first load, so that a bad model is refused before the day begins.
+pub fn References.load(take file: ModelFile) -> References {
+  claim if succeeds { FairValue.load returned :ok(_) }
+
+  // The load gets three tries, and only a model that was refused gets fewer.
+  claim FairValue.load.calls.size <= 3
+  claim if fails {
+    FairValue.load returned :failed(_) or attempt.calls.size == 3
+  }
+
+  claim before attempt {
+    every attempt failed reason { reason is not :refused(_) }
+  }
+
+  for _ in 0..max_tries {
+    attempt(() => load(file)) catch e {
+      if e is :refused(message) { fail BadInput { message: "{file.path}: {message}" } }
+      continue
+    }
+
+    return References { file }
+  }
+
+  fail BadInput {
+    message: "{file.path}: the model crashed or froze while loading, in each of {max_tries} tries",
+  }
+}
 
 pub fn References.ask(edit self, auction: Auction) -> Reference {
   // The model is asked about this symbol, and its orders.
-  claim before FairValue.reference_price(_, symbol, features) {
+  claim before FairValue.reference_price(symbol, features) {
     symbol == auction.listing.terms.symbol
       and identical(features.previous_close, F64(auction.listing.terms.previous_close))
       and features.buy_quantity == auction.book.buy_total
@@ -47,7 +74,7 @@ pub fn References.ask(edit self, auction: Auction) -> Reference {
 
   // A reference is always a price that the model gave, and one that's finite and positive.
   claim if succeeds {
-    any FairValue.reference_price returned :ok(price) {
+    any FairValue.reference_price returned :ok(:price(price)) {
       price.is_finite() and price > 0.0 and result == to_reference(price)
     }
   }
@@ -59,7 +86,11 @@ pub fn References.ask(edit self, auction: Auction) -> Reference {
   // these claims are those of NOTES.md, so they don't use the constants above.
   claim (fails NoReference.given_up) == (old @timeouts_in_a_row == 3)
   claim if fails NoReference.given_up { FairValue.reference_price never called }
-  claim if fails NoReference.no_answer { FairValue.reference_price returned :timed_out | :canceled }
+  claim if fails NoReference.no_answer {
+    FairValue.reference_price returned :timed_out | :canceled
+      or FairValue.load returned :timed_out | :canceled
+  }
+
   claim @timeouts_in_a_row
     == if fails NoReference.given_up {
       3
@@ -81,17 +112,19 @@ pub fn References.ask(edit self, auction: Auction) -> Reference {
     FairValue.reference_price returned :malformed or runtime.last_stop called
   }
 
-  claim if fails NoReference.lost { runtime.last_stop.calls.size == 3 }
+  claim if fails NoReference.lost {
+    every ask_once failed reason { reason is :lost }
+  }
 
   // A symbol gets three tries, and only one that got no answer is followed by another.
-  claim FairValue.reference_price.calls.size <= 3
+  claim ask_once.calls.size <= 3
   claim before ask_once {
     not ask_once returned _ and every ask_once failed reason { reason is :lost | :no_answer }
   }
 
   if @timeouts_in_a_row == max_timeouts_in_a_row { fail NoReference.given_up }
 
-  reference = ask_with_retries(@model, auction) catch e {
+  reference = ask_with_retries(@file, auction) catch e {
     @timeouts_in_a_row = if e is :no_answer { @timeouts_in_a_row + 1 } else { 0 }
     fail e
   }
@@ -101,7 +134,7 @@ pub fn References.ask(edit self, auction: Auction) -> Reference {
 }
 
 // After a crash or a freeze, the next try reloads the model.
-fn ask_with_retries(model: Model, auction: Auction) -> Reference {
+fn ask_with_retries(file: ModelFile, auction: Auction) -> Reference {
   features = Features {
     previous_close: F64(auction.listing.terms.previous_close),
     buy_quantity: auction.book.buy_total,
@@ -110,7 +143,7 @@ fn ask_with_retries(model: Model, auction: Auction) -> Reference {
 
   var has_timed_out = false
   for _ in 0..max_tries {
-    return ask_once(model, auction.listing.terms.symbol, features) catch e {
+    return ask_once(file, auction.listing.terms.symbol, features) catch e {
       match e {
         :lost => {}
         :no_answer => has_timed_out = true
@@ -124,28 +157,73 @@ fn ask_with_retries(model: Model, auction: Auction) -> Reference {
   fail if has_timed_out { NoReference.no_answer } else { NoReference.lost }
 }
 
-fn ask_once(model: Model, symbol: Str, features: Features) -> Reference {
-  // Unless the call panics, the model is asked, and a price that it gives is used.
-  claim runtime.last_stop called or FairValue.reference_price.calls.size == 1
-  claim runtime.last_stop called or succeeds == (FairValue.reference_price returned :ok(_))
+fn ask_once(file: ModelFile, symbol: Str, features: Features) -> Reference {
+  // Unless a call panics, the model is asked, and a price that it gives is used.
+  claim runtime.last_stop called or FairValue.reference_price called
+  claim runtime.last_stop called or succeeds == (FairValue.reference_price returned :ok(:price(_)))
+
+  // It's only reloaded, and asked a second time, if its process is new.
+  claim before FairValue.load { FairValue.reference_price returned :ok(:not_loaded) }
+  claim FairValue.reference_price.calls.size <= 2
+  claim before FairValue.reference_price {
+    every FairValue.reference_price returned earlier { earlier is :ok(:not_loaded) }
+  }
+
+  claim if fails NoReference.lost {
+    runtime.last_stop called or FairValue.reference_price returned :ok(:not_loaded)
+  }
 
   // The model is killed if it doesn't answer in time, and for nothing else.
   claim (ModelProcess.kill called) == (fails NoReference.no_answer)
 
-  // A crash panics, and so does a price that breaks the operation's guarded claim.
-  answer = tasks.isolated(() => in_time(() => model.reference_price(symbol, features))) catch _ {
-    broke_claim = runtime.last_stop() is some(stop) and stop.kind == "Ensures"
-    fail if broke_claim { NoReference.invalid } else { NoReference.lost }
-  }
-
-  match answer {
-    :ok(price) => to_reference(price)
-    :failed(error) => fail NoReference.refused(error.message)
-    :malformed => fail NoReference.invalid
-    :timed_out | :canceled => {
-      _ = ModelProcess.kill()
-      fail NoReference.no_answer
+  attempt(() => {
+    var answer = FairValue.reference_price(symbol, features)
+    if answer is :ok(:not_loaded) {
+      reload(file)
+      answer = FairValue.reference_price(symbol, features)
     }
+
+    match answer {
+      :ok(:price(price)) => to_reference(price)
+      :ok(:not_loaded) => fail NoReference.lost
+      :failed(error) => fail NoReference.refused(error.message)
+      :malformed => fail NoReference.invalid
+      :timed_out | :canceled => fail NoReference.no_answer
+    }
+  })
+}
+
+// Makes one try at the model. If Python crashes or freezes, the next try gets a new process.
+fn attempt<R: Copy + Owned>(work: concurrent fn() -> R fails NoReference) -> R {
+  tasks.isolated(() => in_time(work)) catch e {
+    match e {
+      // A crash panics, and so does a price that breaks the operation's guarded claim.
+      tasks.StopReport(_) => {
+        broke_claim = runtime.last_stop() is some(stop) and stop.kind == "Ensures"
+        fail if broke_claim { NoReference.invalid } else { NoReference.lost }
+      }
+      NoReference(reason) => {
+        if reason is :no_answer { _ = ModelProcess.kill() }
+        fail reason
+      }
+    }
+  }
+}
+
+fn load(file: ModelFile) {
+  match file.load() {
+    :ok(_) => {}
+    :failed(error) => fail NoReference.refused(error.message)
+    :malformed => fail NoReference.lost
+    :timed_out | :canceled => fail NoReference.no_answer
+  }
+}
+
+// The file was good at first, so if it's refused now, it has changed or gone.
+fn reload(file: ModelFile) {
+  load(file) catch :refused(message) {
+    Log.line("uncross: {file.path}: {system.unquoted_line(message)}")
+    fail NoReference.lost
   }
 }
 

@@ -1,8 +1,6 @@
-import codec
 import glue
-import grants
-import sha256
 import sim
+import system { FakeDisk }
 import ./auction { uncross }
 import ./fair_value { FairValue }
 import ./listing { Amount, Listing, Price, Terms }
@@ -16,11 +14,11 @@ SparedProcess is ModelProcess {
   fn kill(self) -> ModelProcess.kill { :done }
 }
 
-with ModelProcess = SparedProcess {}
+with ModelProcess = SparedProcess {}, Fs, Disk, FileInfo = FakeDisk.new()
 
 fn good_model() -> References {
-  digest = codec.hex(sha256.sha256(good))
-  References(Model.load(grants.readable("testdata/models/good.json"), digest))
+  Fs.files["testdata/models/good.json"] = good
+  References.load(ModelFile.read("testdata/models/good.json"))
 }
 
 fn auction_of(symbol: Str, previous_close: Price = 10) -> Auction {
@@ -56,7 +54,7 @@ test "bad prices and refusals don't cost later symbols their model" {
 test "a price that's not a number is refused" {
   sim.allow_panics(1)
   var references = good_model()
-  FairValue.reference_price.answer_next(:ok(F64.infinity() - F64.infinity()))
+  FairValue.reference_price.answer_next(:ok(:price(F64.infinity() - F64.infinity())))
   expect references.ask(auction_of("ACME")) fails :invalid
 }
 
@@ -105,7 +103,7 @@ test "a tie goes to the tick nearest the model's price, however close the other 
   halfway = F64(FineAmount.units((2 * lower + 1) * tick * 50))
   side = each(-1, 0, 1)
   price = F64.from_bits(u64(Int(halfway.bits()) + side * (1 << doublings)))
-  FairValue.reference_price.answer_next(:ok(price))
+  FairValue.reference_price.answer_next(:ok(:price(price)))
 
   listing = plain.listed(Amount.units(tick), 0, 10_000_000_000)
   book = plain.book_of([plain.buy(1, none), plain.sell(1, none)])
@@ -149,14 +147,9 @@ type FakeModel {}
 FakeModel is FairValue {
   forward load
 
-  fn reference_price(
-    self,
-    _model: Model,
-    _symbol: Str,
-    _features: Features,
-  ) -> FairValue.reference_price {
+  fn reference_price(self, _symbol: Str, _features: Features) -> FairValue.reference_price {
     match Script.next() {
-      :answer => :ok(7.0)
+      :answer => :ok(:price(7.0))
       :answer_slowly => answer_after(9_990, 8.0)
       :refuse => :failed(glue.LibraryError { message: "no" })
       :garble => :malformed
@@ -168,7 +161,7 @@ FakeModel is FairValue {
 
 fn answer_after(delay_ms: Int, price: F64) -> FairValue.reference_price {
   Sim.delay(delay_ms)
-  :ok(price)
+  :ok(:price(price))
 }
 
 test "the model has 10 seconds for each answer" with FairValue = FakeModel {} {
@@ -226,4 +219,28 @@ test "whatever the model does, a day's ties go as NOTES.md says" (ties: Ties)
     expect Script.left.is_empty()
     missed.push(is_missed)
   }
+}
+
+test "a reload that's late or refused uses one of the symbol's tries" {
+  var references = good_model()
+  for _ in 0..3 { FairValue.reference_price.answer_next(:ok(:not_loaded)) }
+  for _ in 0..2 { FairValue.load.answer_next(:timed_out) }
+  expect references.ask(auction_of("ACME")) == 10.625
+  expect ModelProcess.kill.calls.size == 2
+
+  for _ in 0..3 { FairValue.reference_price.answer_next(:ok(:not_loaded)) }
+  for _ in 0..3 {
+    FairValue.load.answer_next(:failed(glue.LibraryError { message: "changed" }))
+  }
+
+  expect references.ask(auction_of("ACME")) fails :lost
+  expect references.ask(auction_of("ACME")) == 10.625
+}
+
+test "a calm day loads the model once" {
+  var references = good_model()
+  for _ in 0..3 { expect references.ask(auction_of("ACME")) == 10.625 }
+  expect references.ask(auction_of("UNFITTED")) fails :refused(_)
+  expect references.ask(auction_of("ACME")) == 10.625
+  expect FairValue.load.calls.size == 1
 }

@@ -3,13 +3,12 @@ import csv
 import system
 import ./auction { Outcome, uncross }
 import ./day { Auction, Day }
-import ./fair_value { Model }
 import ./listing { Listing }
 import ./references { References }
 
 pub data Report { csv: Text, undecided: Int }
 
-pub fn replay(day: Day, take model: Model) -> Report {
+pub fn replay(day: Day, take references: References) -> Report {
   // Each symbol is decided once, whatever happens to the model.
   claim decide.calls.size == day.auctions.size
   claim (result.undecided > 0) == (decide returned :tied)
@@ -17,7 +16,6 @@ pub fn replay(day: Day, take model: Model) -> Report {
     any decide(asked, _) returned _ { identical(asked, auction) }
   }
 
-  var references = References(model)
   var rows = csv.Writer.for_programs(',', line_ending: :lf), undecided = 0
   rows.write_row(["symbol", "status", "price", "volume", "imbalance", "rule"])
   for _, auction in day.auctions {

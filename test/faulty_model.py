@@ -22,17 +22,17 @@ import itertools, os, signal, time
 real_load, real_reference_price = Model.load, Model.reference_price
 call_numbers = itertools.count(1)
 
-def reference_price(self, symbol, features):
+def faulty_reference_price(self, symbol, features):
     call_number = next(call_numbers)
 {fault}
     return real_reference_price(self, symbol, features)
 
-def load(*arguments):
+def faulty_load(*arguments):
 {at_load}
     return real_load(*arguments)
 
-Model.reference_price = reference_price
-Model.load = staticmethod(load)
+Model.reference_price = faulty_reference_price
+Model.load = staticmethod(faulty_load)
 """
 
 SOLE = "SOLE,opened,10.00,5,0,volume"

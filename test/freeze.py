@@ -23,18 +23,18 @@ def during_a_call(freeze, call_number):
 
 
 def after_the_last_call():
-    expect_replay(TIED, f"if symbol == 'D': Model.close = lambda _: {STOP}")
+    expect_replay(TIED, f"if symbol == 'D': import atexit; atexit.register(lambda: {STOP})")
 
 
-def between_calls():
+def between_calls(tied, crashes):
     """The orders come through a pipe, so the replay waits between its load and its first tie."""
-    write_day(TIED)
+    write_day(tied)
     os.mkfifo("pipe")
     with start_replay("pipe") as replay:
         with open("pipe", "w") as pipe:
             os.kill(model_process(replay), signal.SIGSTOP)
             pipe.write(Path("orders").read_text())
-        assert finish(replay, 60) == expected_replay(TIED, {}, crashes=1)
+        assert finish(replay, 60) == expected_replay(tied, {}, crashes)
 
 
 def at_every_try():
@@ -55,7 +55,8 @@ def beside_other_processes():
 side_by_side(
     *[(during_a_call, freeze, call_number) for freeze in FREEZES for call_number in [3, 4]],
     (after_the_last_call,),
-    (between_calls,),
+    (between_calls, TIED, 1),
+    (between_calls, [], 0),
     (at_every_try,),
     (beside_other_processes,),
 )
