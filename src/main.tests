@@ -118,3 +118,20 @@ test "an order file that's named twice is refused, but a copy of it counts" with
       == CommandResult { exit_code: 2, stderr: "uncross: ./b.csv: the order file is named twice\n" }
   })
 }
+
+test "a negative reference gets one warning, and the rest of the day goes on" with scenarios {
+  with_day(() => {
+    write_file(
+      "o.csv",
+      orders_header + "BBB,buy,0.22,100\nBBB,sell,0.18,100\nAAA,buy,10.05,200\nAAA,sell,9.95,200\n",
+    )
+
+    expect run_with("BBB,0.01,0.10,0.30,0.20\nAAA,0.01,9,11,10\n", "negative.json", "o.csv")
+      == CommandResult {
+        exit_code: 1,
+        stdout: results_header
+          + "BBB,undecided,,,,no_reference\nAAA,opened,10.02,200,0,reference\n",
+        stderr: "uncross: BBB is undecided: the model's price isn't finite and positive\n",
+      }
+  })
+}
