@@ -1,0 +1,82 @@
+#!/usr/bin/env python3
+"""Compares the built program, $PROGRAM, with the model's formula worked out in exact fractions."""
+import itertools
+import json
+import os
+import subprocess
+from fractions import Fraction
+from pathlib import Path
+from typing import NamedTuple
+
+TOP_CENTS = 10**12
+
+
+class Tie(NamedTuple):
+    """The orders are all at market, so every cent in a wide collar is tied. Numbers are as written."""
+
+    intercept: str
+    close: str
+    pressure: str
+    previous_close: str
+    buys: int
+    sells: int
+
+    def reference(self):
+        lean = Fraction(self.buys - self.sells, self.buys + self.sells)
+        trend = Fraction(self.close) * Fraction(self.previous_close)
+        return Fraction(self.intercept) + trend + Fraction(self.pressure) * lean
+
+    def has_price(self):
+        try:
+            return float(self.reference()) > 0
+        except OverflowError:
+            return False
+
+    def cells(self):
+        if not self.has_price():
+            return "undecided,,,,no_reference"
+        below, rest = divmod(self.reference() * 100, 1)
+        cents = min(max(below + (rest > Fraction(1, 2)), 1), TOP_CENTS)
+        return f"opened,{cents // 100}.{cents % 100:02},{min(self.buys, self.sells)},{self.buys - self.sells},reference"
+
+
+def expect_day(ties):
+    """Checks every row, and the whole of standard error."""
+    day = {f"S{n}": tie for n, tie in enumerate(ties)}
+    names = ["intercept", "close", "pressure"]
+    fits = {symbol: {name: float(getattr(tie, name)) for name in names} for symbol, tie in day.items()}
+    Path("model").write_text(json.dumps(fits))
+    Path("symbols").write_text(
+        "symbol,tick,collar_low,collar_high,previous_close\n"
+        + "".join(f"{symbol},0.01,0,{TOP_CENTS // 100},{tie.previous_close}\n" for symbol, tie in day.items())
+    )
+    Path("orders").write_text(
+        "symbol,side,price,quantity\n"
+        + "".join(f"{symbol},buy,market,{tie.buys}\n{symbol},sell,market,{tie.sells}\n" for symbol, tie in day.items())
+    )
+
+    command = [os.environ["PROGRAM"], "--symbols", "symbols", "--model", "model", "orders"]
+    done = subprocess.run(command, capture_output=True, text=True, timeout=120)
+    for row, (symbol, tie) in zip(done.stdout.splitlines()[1:], day.items(), strict=True):
+        assert row == f"{symbol},{tie.cells()}", f"for {tie}, expected {tie.cells()}, but got {row}"
+
+    warnings = [
+        f"uncross: {symbol} is undecided: the model's price isn't finite and positive"
+        for symbol, tie in day.items()
+        if not tie.has_price()
+    ]
+    lines = done.stderr.splitlines()
+    assert lines == warnings, f"expected {len(warnings)} warnings, but got {len(lines)} lines: {lines[:20]}"
+    assert done.returncode == (1 if warnings else 0), done.returncode
+
+
+# Formulas that are positive, negative, zero, or too large or too small for a float.
+ORDINARY = ["-1.5", "-0.0", "0", "0.3", "1"]
+EXTREME = ["-1.7e308", "-5e-324", "0", "5e-324", "1.7e308"]
+expect_day(
+    Tie(*fit, previous_close, buys, 4 - buys)
+    for numbers in [ORDINARY, EXTREME]
+    for fit in itertools.product(numbers, repeat=3)
+    for previous_close in ["0.000001", "1.5", "20"]
+    for buys in [1, 2, 3]
+)
