@@ -28,6 +28,7 @@
 - The model's inputs and its price are floats, which is precise enough. README.md gives their limit.
 - The model works in decimals, so that a float's error doesn't decide between two ticks that are equally near.
 - A price that the model returns past the halfway point between two ticks goes to the higher, however little it's past. One above 10,000,000,000 counts as that much.
+- A formula that isn't finite and positive leaves its symbol undecided, with one warning and nothing else on standard error.
 - The model has to be a regular file, since it's read again after a crash or a freeze. The symbols and orders may come through pipes.
 - A symbol gets three tries at a model that crashes or doesn't answer in time. A model file that has changed since the replay began isn't reloaded, so the remaining ties are undecided.
 - Each try has 10 seconds, including any reload. A pause of the whole replay counts as one second at most. When a try runs out of time, Python is killed, and the next try starts it again. A symbol has timed out if none of its three tries got an answer, and any of them ran out of time. After three symbols in a row have timed out the model is no longer asked, so the remaining ties are undecided.

@@ -65,7 +65,8 @@ class Model:
             raise ValueError("the model must be a JSON object with a member for each symbol")
         return Model({symbol: Coefficients.read(symbol, entry) for symbol, entry in entries.items()})
 
-    def reference_price(self, symbol: str, features: Features) -> float:
+    def reference_price(self, symbol: str, features: Features) -> float | None:
+        """Returns None if the formula isn't finite and positive."""
         fit = self.coefficients.get(symbol)
         if fit is None:
             raise LookupError("the model file has no coefficients for this symbol")
@@ -76,7 +77,8 @@ class Model:
         total = features.buy_quantity + features.sell_quantity
         if total:
             price += as_written(fit.pressure) * (features.buy_quantity - features.sell_quantity) / total
-        return float(price)
+        rounded = float(price)
+        return rounded if 0 < rounded < math.inf else None
 
 
 loaded: Model | None = None
@@ -90,4 +92,5 @@ def load(file: str, sha256: str) -> None:
 def reference_price(symbol: str, features: Features) -> Answer:
     if loaded is None:
         return Answer.not_loaded
-    return Answer.price(loaded.reference_price(symbol, features))
+    price = loaded.reference_price(symbol, features)
+    return Answer.no_price if price is None else Answer.price(price)

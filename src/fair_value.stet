@@ -10,6 +10,7 @@ pub data Features { previous_close: F64, buy_quantity: Int, sell_quantity: Int }
 
 pub type Answer =
   | price(F64)
+  | no_price    // The formula isn't finite and positive.
   | not_loaded  // This process has replaced one that crashed or froze.
 
 // Give each call a time limit, with `model_process.in_time`.
@@ -19,5 +20,6 @@ pub port FairValue {
 
   reference_price(symbol: Str, features: Features) readonly within forever
     -> ok(Answer) | failed(glue.LibraryError)
+    // Breaking this is a bug in the Python, so it panics and prints a stack trace.
     guarded claim if result is :ok(:price(price)) { price.is_finite() and price > 0.0 }
 }

@@ -109,7 +109,7 @@ pub fn References.ask(edit self, auction: Auction) -> Reference {
   // The model is only blamed for what a call to it did. `last_stop` is only called after a panic.
   claim if fails NoReference.refused(_) { FairValue.reference_price returned :failed(_) }
   claim if fails NoReference.invalid {
-    FairValue.reference_price returned :malformed or runtime.last_stop called
+    FairValue.reference_price returned :ok(:no_price) | :malformed or runtime.last_stop called
   }
 
   claim if fails NoReference.lost {
@@ -187,7 +187,7 @@ fn ask_once(file: ModelFile, symbol: Str, features: Features) -> Reference {
       :ok(:price(price)) => to_reference(price)
       :ok(:not_loaded) => fail NoReference.lost
       :failed(error) => fail NoReference.refused(error.message)
-      :malformed => fail NoReference.invalid
+      :ok(:no_price) | :malformed => fail NoReference.invalid
       :timed_out | :canceled => fail NoReference.no_answer
     }
   })

@@ -33,14 +33,12 @@ test "the model is told the previous close and each side's quantity" {
 }
 
 test "a price that isn't finite and positive is refused, and isn't asked for again" {
-  sim.allow_panics(1)
   var references = good_model()
   expect references.ask(auction_of(each("NEGATIVE", "ZERO", "INFINITE"))) fails :invalid
   expect FairValue.reference_price.calls.size == 1
 }
 
 test "bad prices and refusals don't cost later symbols their model" {
-  sim.allow_panics(4)
   var references = good_model()
   symbol = each("NEGATIVE", "ZERO", "INFINITE")
   for _ in 0..4 { expect references.ask(auction_of(symbol)) fails :invalid }
@@ -51,10 +49,11 @@ test "bad prices and refusals don't cost later symbols their model" {
   expect references.ask(auction_of("ACME")) == 10.625
 }
 
-test "a price that's not a number is refused" {
+test "every price is checked, even if Python lets a bad one through" {
   sim.allow_panics(1)
   var references = good_model()
-  FairValue.reference_price.answer_next(:ok(:price(F64.infinity() - F64.infinity())))
+  price = each(F64.infinity() - F64.infinity(), F64.infinity(), 0.0, -1.0)
+  FairValue.reference_price.answer_next(:ok(:price(price)))
   expect references.ask(auction_of("ACME")) fails :invalid
 }
 
