@@ -51,6 +51,11 @@ expect_text err 'uncross: model: JSONDecodeError'
 expect_exit 2 "$PROGRAM" --symbols symbols --model missing orders
 expect_text err 'no such file or folder'
 
+latin1_name=$(printf 'mod\350le')
+echo '{}' > "$latin1_name"
+expect_exit 2 "$PROGRAM" --symbols symbols --model "$latin1_name" orders
+expect_text err "the model file's name must be plain UTF-8"
+
 # A pipe can only be read once, so a model couldn't be loaded from it, or reloaded.
 mkfifo pipe
 timeout 20 sh -c 'echo {} > pipe' > /dev/null 2>&1 &
