@@ -1,0 +1,39 @@
+#!/usr/bin/env python3
+"""Gives the built program, $PROGRAM, a model under odd names. It's loaded, or its name is blamed."""
+import os
+import subprocess
+
+from faulty_model import expected_replay, write_day
+
+TIED = ["A", "B"]
+
+LOADED = [b"m" + bytes([byte]) + b"x" for byte in range(1, 128) if byte != ord("\n")] + [
+    name.encode() for name in ["modèle", "模型/📈", "\ufffd", "m\\x{ff}"]
+]
+REFUSED = [b"m" + bytes([byte]) for byte in [0x80, 0xBF, 0xC2, 0xFF]] + [
+    b"two\nlines",
+    b"cut\xe2\x82",
+    b"overlong\xc0\xaf",
+    b"surrogate\xed\xa0\x80",
+    b"folder\xff/model",
+    "\U0010feff".encode(),  # Stet keeps this private character for its escapes.
+]
+
+
+def replay_with(name):
+    write_day(TIED)
+    os.renames(b"model", name)
+    command = [os.environ["PROGRAM"], "--symbols", "symbols", "--model", name, "orders"]
+    return subprocess.run(command, capture_output=True, text=True, timeout=120)
+
+
+for name in LOADED:
+    done = replay_with(name)
+    assert (done.returncode, done.stderr) == (0, ""), done
+    assert done.stdout.splitlines()[1:] == expected_replay(TIED, {}, crashes=0).rows, done
+
+for name in REFUSED:
+    done = replay_with(name)
+    assert (done.returncode, done.stdout) == (2, ""), done
+    [warning] = done.stderr.splitlines()
+    assert warning.endswith(": the model file's name must be plain UTF-8, on one line"), done
