@@ -30,6 +30,7 @@
 - A price that the model returns past the halfway point between two ticks goes to the higher, however little it's past. One above 10,000,000,000 counts as that much.
 - A formula that isn't finite and positive leaves its symbol undecided, with one warning and nothing else on standard error.
 - The model has to be a regular file, since it's read again after a crash or a freeze. The symbols and orders may come through pipes.
+- The model's path has to be UTF-8, without a line break or the private characters near U+10FEFF that Stet uses to escape other bytes. Any other is bad input, though a link to it works.
 - A symbol gets three tries at a model that crashes or doesn't answer in time. A model file that has changed since the replay began isn't reloaded, so the remaining ties are undecided.
 - Each try has 10 seconds, including any reload. A pause of the whole replay counts as one second at most. When a try runs out of time, Python is killed, and the next try starts it again. A symbol has timed out if none of its three tries got an answer, and any of them ran out of time. After three symbols in a row have timed out the model is no longer asked, so the remaining ties are undecided.
 - The program doesn't wait for Python to end, so a crash or a freeze after its last answer has no effect.
