@@ -135,3 +135,15 @@ test "a negative reference gets one warning, and the rest of the day goes on" wi
       }
   })
 }
+
+const penn = "PENN,0.01,1,2,1.15\n"
+const penn_orders = "PENN,buy,1.30,100\nPENN,sell,1.20,100\n"
+
+// 1.1 times 1.15 is 1.265, but the float nearest 1.1 is a little higher.
+test "a reference that's exactly halfway goes to the lower tick" with scenarios {
+  with_day(() => {
+    write_file("o.csv", orders_header + penn_orders)
+    expect run_with(penn, "scaled.json", "o.csv")
+      == CommandResult { stdout: results_header + "PENN,opened,1.26,100,0,reference\n" }
+  })
+}

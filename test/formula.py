@@ -3,7 +3,9 @@
 import itertools
 import json
 import os
+import random
 import subprocess
+from decimal import Decimal
 from fractions import Fraction
 from pathlib import Path
 from typing import NamedTuple
@@ -80,3 +82,18 @@ expect_day(
     for previous_close in ["0.000001", "1.5", "20"]
     for buys in [1, 2, 3]
 )
+
+
+def halfway_tie(rng):
+    """Large terms cancel to leave a small reference, so a float's error in any one of them shows."""
+    close, pressure, previous_close = (Decimal(rng.randint(1, 99_999)) / 1000 for _ in range(3))
+    buys = rng.randint(1, 99)
+    halfway = (rng.randint(1, 200) + Decimal("0.5")) / 100
+    intercept = halfway - close * previous_close - pressure * (2 * buys - 100) / 100
+    tie = Tie(*map(str, [intercept, close, pressure, previous_close]), buys, 100 - buys)
+    assert tie.reference() * 100 % 1 == Fraction(1, 2), tie
+    return tie
+
+
+rng = random.Random(2027)
+expect_day(halfway_tie(rng) for _ in range(2000))
