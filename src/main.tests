@@ -147,3 +147,13 @@ test "a reference that's exactly halfway goes to the lower tick" with scenarios 
       == CommandResult { stdout: results_header + "PENN,opened,1.26,100,0,reference\n" }
   })
 }
+
+test "a model with an unknown coefficient is refused" with scenarios {
+  with_day(() => {
+    write_file("o.csv", orders_header + penn_orders)
+    expect run_with(penn, "unknown.json", "o.csv") == CommandResult {
+      exit_code: 2,
+      stderr: "uncross: testdata/models/unknown.json: ValueError: PENN must have exactly these coefficients: intercept, close, pressure\n",
+    }
+  })
+}
