@@ -67,7 +67,7 @@ For any replay that finishes, whatever the model does:
 - The model's file is checked to be a regular file before it's first loaded.
 - The model stops being asked once three symbols in a row have timed out, and for no other reason. That a timeout comes after 10 seconds, and is always counted, is only tested.
 
-The proofs end at each symbol's outcome, before it's written as a row.
+The proofs end at each symbol's outcome, and at its name being the first cell of its row. Writing the cells as CSV is only tested.
 
 **Checked on every call:** the model's price is finite and positive. The proofs rely on that check.
 

@@ -157,3 +157,28 @@ test "a model with an unknown coefficient is refused" with scenarios {
     }
   })
 }
+
+test "a symbol with a comma is priced, and written as it was listed" with scenarios {
+  with_day(() => {
+    write_file("o.csv", orders_header + "\"BRK,B\",buy,10.05,100\n\"BRK,B\",sell,9.95,100\n")
+    expect run_with("\"BRK,B\",0.01,9,11,10\n", "comma.json", "o.csv")
+      == CommandResult { stdout: results_header + "\"BRK,B\",opened,10.01,100,0,reference\n" }
+  })
+}
+
+// These need quotes, or are easily trimmed, folded or taken for a spreadsheet's formula.
+const symbol_pieces: [Str; 12] = ["A", "b", ",", "\"", " ", "\t", "\n", "=", "-", "'", "é", "0"]
+type PieceIndex = Int where 0 <= it < 12
+type Pieces = List<PieceIndex> where 1 <= it.size <= 6
+
+test "any symbol is written as it was listed" (pieces: Pieces) with scenarios {
+  symbol = pieces.map(index => symbol_pieces[index]).join("")
+  quoted = "\"{symbol.replace("\"", "\"\"")}\""
+  with_day(() => {
+    write_file("o.csv", orders_header + "{quoted},buy,10,1\n{quoted},sell,10,1\n")
+    outcome = run_with("{quoted},1,9,11,10\n", "at_close.json", "o.csv")
+    needs_quotes = symbol.has(',') or symbol.has('"') or symbol.has('\n')
+    cell = if needs_quotes { quoted } else { symbol }
+    expect outcome == CommandResult { stdout: results_header + "{cell},opened,10,1,0,volume\n" }
+  })
+}

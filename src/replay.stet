@@ -55,6 +55,8 @@ fn decide(auction: Auction, edit references: References) -> Outcome {
 }
 
 fn cells(listing: Listing, outcome: Outcome) -> List<Text> {
+  claim result.size == 6 and result[0] == listing.terms.symbol
+
   symbol = listing.terms.symbol
   match outcome {
     :opened(opening) => [
