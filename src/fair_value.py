@@ -23,13 +23,15 @@ class Coefficients:
 
     @staticmethod
     def read(symbol: str, entry: object) -> Coefficients:
-        names = [field.name for field in fields(Coefficients)]
-        if not isinstance(entry, dict) or entry.keys() != set(names):
-            raise ValueError(f"{symbol} must have exactly these coefficients: {', '.join(names)}")
+        if not isinstance(entry, dict) or entry.keys() != set(COEFFICIENT_NAMES):
+            raise ValueError(f"{symbol} must have exactly these coefficients: {', '.join(COEFFICIENT_NAMES)}")
         for name, value in entry.items():
             if not isinstance(value, float) or not math.isfinite(value):
                 raise ValueError(f"{symbol}'s {name} must be a finite number")
         return Coefficients(**entry)
+
+
+COEFFICIENT_NAMES = [field.name for field in fields(Coefficients)]
 
 
 def without_repeats(pairs: list[tuple[str, object]]) -> dict[str, object]:
