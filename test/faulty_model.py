@@ -21,6 +21,7 @@ import itertools, os, signal, time
 
 real_load, real_reference_price = Model.load, Model.reference_price
 call_numbers = itertools.count(1)
+{at_start}
 
 def faulty_reference_price(self, symbol, features):
     call_number = next(call_numbers)
@@ -46,7 +47,7 @@ class Replay:
     crashes: int
 
 
-def build_with(fault="pass", at_load="pass"):
+def build_with(fault="pass", at_load="pass", at_start="pass"):
     program = Path(os.environ["PROGRAM"])
     shutil.rmtree("build", ignore_errors=True)
     original, copy = Path(f"{program}.foreign"), Path(f"build/{program.name}.foreign")
@@ -54,7 +55,9 @@ def build_with(fault="pass", at_load="pass"):
     [interpreter] = original.glob("stet-python.*")  # It's large, so the copies share it.
     (copy / interpreter.name).symlink_to(interpreter)
     [glue] = Path("build").glob("**/fair_value.py")
-    planted = PLANTED.format(fault=textwrap.indent(fault, "    "), at_load=textwrap.indent(at_load, "    "))
+    planted = PLANTED.format(
+        fault=textwrap.indent(fault, "    "), at_load=textwrap.indent(at_load, "    "), at_start=at_start
+    )
     glue.write_text(glue.read_text() + planted)
     shutil.rmtree(glue.parent / "__pycache__", ignore_errors=True)  # Or its compiled copy would run.
     return shutil.copy(program, "build")

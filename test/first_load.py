@@ -38,6 +38,17 @@ def with_faults(*faults):
         assert actual.warnings == ["uncross: model: the model crashed or froze while loading, in each of 3 tries"]
 
 
+def frozen_while_restarting():
+    """The second Python freezes before it can be called, which costs no more than its own try."""
+    write_day(TIED)
+    with start_replay(program=build_with(at_start=ANNOUNCE, at_load=ANNOUNCE)) as replay:
+        wait_for_load(replay)  # This is the first Python's start, which comes before the tries.
+        for _ in range(2):
+            wait_for_load(replay)
+            os.kill(model_process(replay), signal.SIGSTOP)
+        assert finish(replay, 30) == expected_replay(TIED, {}, crashes=1)
+
+
 def suspended():
     write_day(TIED)
     with start_replay(program=build_with(at_load=ANNOUNCE)) as replay:
@@ -63,6 +74,7 @@ def malformed():
 
 side_by_side(
     *[(with_faults, *faults) for count in [1, 2, 3] for faults in itertools.product(FAULTS, repeat=count)],
+    (frozen_while_restarting,),
     (suspended,),
     (malformed,),
 )
