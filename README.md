@@ -41,7 +41,7 @@ It exits with 0, or with 1 if a symbol is undecided, 2 if an input is bad or the
 
 The coefficients, the previous close and the model's price pass through floats, so each is exact up to 15 significant digits. Beyond that, a tie can go to another tick than exact arithmetic would choose. With a tick of 0.000001, a reference of 9999999999.999997 opens at 9999999999.999996.
 
-If Python crashes, the model is reloaded from its file and the replay carries on from the same symbol. If it doesn't answer in 10 seconds, it's killed and replaced in the same way. Finding its process needs Linux's /proc. Without that, a frozen model leaves the remaining ties undecided.
+If Python crashes, the model is reloaded from its file and the replay carries on from the same symbol. If it doesn't answer in 10 seconds, it's killed and replaced in the same way. Finding its process needs Linux's /proc. Without that, a frozen model leaves the remaining ties undecided. A crash or a freeze in the moment when Python first starts, before it loads the model, ends the run with 2 (see NOTES.md).
 
 ## What's proved
 The *best prices* are those with the most volume and then the smallest imbalance, of all ticks inside the collar or outside it. For any symbol's orders, tick, collar and reference:

@@ -96,3 +96,7 @@ def reference_price(symbol: str, features: Features) -> Answer:
         return Answer.not_loaded
     price = loaded.reference_price(symbol, features)
     return Answer.no_price if price is None else Answer.price(price)
+
+
+def ping() -> None:
+    pass

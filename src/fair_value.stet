@@ -13,7 +13,7 @@ pub type Answer =
   | no_price    // The formula isn't finite and positive.
   | not_loaded  // This process has replaced one that crashed or froze.
 
-// Give each call a time limit, with `model_process.in_time`.
+// Give a load or a price its time limit with `model_process.in_time`.
 pub port FairValue {
   // Fails unless the file has this SHA-256, in hex.
   load(file: grants.Readable, sha256: Str) within forever -> ok(()) | failed(glue.LibraryError)
@@ -22,4 +22,7 @@ pub port FairValue {
     -> ok(Answer) | failed(glue.LibraryError)
     // Breaking this is a bug in the Python, so it panics and prints a stack trace.
     guarded claim if result is :ok(:price(price)) { price.is_finite() and price > 0.0 }
+
+  // Does nothing.
+  ping() readonly within 100ms -> ok(()) | failed(glue.LibraryError)
 }

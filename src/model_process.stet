@@ -4,6 +4,7 @@ import io
 import system
 import tasks
 import unix { Machine, Process, ProcessControl, ProcessInfo }
+import ./fair_value { FairValue }
 
 const seconds_per_try = 10
 
@@ -19,7 +20,7 @@ pub fn in_time<R, E>(call: fn() -> R fails E) -> R fails E {
 }
 
 pub port ModelProcess {
-  // The next call to the model starts a new process.
+  // The next call to the model goes to a new process.
   kill() within forever -> done
 }
 
@@ -33,6 +34,8 @@ Python is ModelProcess {
       Log.line("uncross: the frozen model couldn't be killed: {e}")
     }
 
+    // If Python was still starting, the next call panics to say so. That mustn't be a try's.
+    tasks.isolated(() => { _ = FairValue.ping() }) catch _ {}
     :done
   }
 }
@@ -68,7 +71,4 @@ fn kill(process: Child) {
   start_time = process.info.start_time else return
   _ = ProcessControl.signal_exact(process.pid, start_time, :kill)
   _ = tasks.within(1s, () => ProcessControl.wait_for_exit(process.pid, start_time))
-
-  // Until the runtime has noticed, a call would go to the dead process and waste a try.
-  _ = tasks.sleep(100ms)
 }

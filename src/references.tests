@@ -144,7 +144,7 @@ fn plan(behaviors: [Behavior]) {
 type FakeModel {}
 
 FakeModel is FairValue {
-  forward load
+  forward load, ping
 
   fn reference_price(self, _symbol: Str, _features: Features) -> FairValue.reference_price {
     match Script.next() {
