@@ -2,6 +2,7 @@
 """Freezes the real Python for good, in each way and at each stage. slow/give_up.py freezes it at every call."""
 import os
 import signal
+import time
 from pathlib import Path
 
 from faulty_model import build_with, expect_replay, expected_replay, finish
@@ -26,13 +27,20 @@ def after_the_last_call():
     expect_replay(TIED, f"if symbol == 'D': import atexit; atexit.register(lambda: {STOP})")
 
 
+def stop(pid):
+    """Waits for every thread, since on a busy machine one can go on answering after the signal."""
+    os.kill(pid, signal.SIGSTOP)
+    while not all("\nState:\tT" in status.read_text() for status in Path(f"/proc/{pid}/task").glob("*/status")):
+        time.sleep(0.01)
+
+
 def between_calls(tied, crashes):
     """The orders come through a pipe, so the replay waits between its load and its first tie."""
     write_day(tied)
     os.mkfifo("pipe")
     with start_replay("pipe") as replay:
         with open("pipe", "w") as pipe:
-            os.kill(model_process(replay), signal.SIGSTOP)
+            stop(model_process(replay))
             pipe.write(Path("orders").read_text())
         assert finish(replay, 60) == expected_replay(tied, {}, crashes)
 
