@@ -1,30 +1,33 @@
 # Notes
 
 ## Open questions
-- **Is it acceptable that Python's own start isn't protected?** The runtime starts Python before any of the program's code runs, which takes about 30 ms. A crash just then exits with 2, and so does a freeze, after five minutes. Neither prints results, and they're the one exception to rule 8. The load that follows has its three tries, and so does every later start. Covering the first would take a second program to watch this one.
+None.
 
 ## Rules that must always hold
+With `--what-if`, these hold on both sides, each with its own collar and reference.
 1. No other price in the collar executes more volume than the opening price, and none that executes as much leaves a smaller imbalance.
 2. The opening price lies inside the collar, and sits on a whole tick.
-3. A tie goes to the tied price nearest the reference, and to the lower of two that are equally near. If all the best prices lie outside the collar, the symbol opens at its nearer edge, or not at all.
+3. A tie goes to the tied price nearest the reference, and to the lower of two that are equally near. If all the best prices lie outside the collar, the symbol opens at its nearer edge, or not at all. On the changed side alone, `search=collar` and `tie=pressure` outrank this rule.
 4. A symbol with no crossing orders is reported as unopened, and no symbol opens at a price where nothing trades.
 5. A reference price that isn't finite and positive never decides a price.
 6. Losing the model halfway through doesn't restart the day, or change any symbol's result to a different price.
 7. No order file is counted twice.
-8. While its file is unchanged, one crash or freeze of the model changes no row.
+8. While its file is unchanged, one crash or freeze of the model changes no row. The one exception is the very first start of the model's process, which takes about 30 ms and comes before any of the program's code runs. A crash just then exits with 2, and so does a freeze, after five minutes. Neither prints results.
+9. A move comes only from the changes asked for. Both sides get the same orders and the same answer from the model, and while it keeps answering, today's columns are those of a plain run.
+10. A new price is a whole tick inside its own collar, and no other price there executes more volume.
 
 ## Other rules
 - The order files hold the orders that are live at the auction. There are no cancels or amendments, and the order of the rows doesn't matter.
 - CSV columns are found by name, and other columns are ignored.
 - Prices and ticks are above 0 and at most 10,000,000,000, with up to 6 decimal places. A collar's low bound may be 0. Quantities are whole numbers, and one side of a symbol can total up to 2^63 - 1.
-- Every price is searched, inside the collar or outside it, and the winner is then clamped. Take a collar of 9 to 11, a reference of 10, a market buy of 300, and sells of 100 at 9.50 and 1 at 500. Every tick from 9.50 to 11.00 trades the same, and the symbol opens at 11.00, by the rule `collar`.
+- Unless `search=collar` says otherwise, every price is searched, inside the collar or outside it, and the winner is then clamped. Take a collar of 9 to 11, a reference of 10, a market buy of 300, and sells of 100 at 9.50 and 1 at 500. Every tick from 9.50 to 11.00 trades the same, and the symbol opens at 11.00, by the rule `collar`.
 - Orders that cross only outside the collar leave the symbol unopened, by the rule `collar`.
 - A tie with no reference is undecided. The program doesn't guess, but finishes the day and exits with 1.
-- A collar includes its bounds. They needn't be whole ticks, but at least one whole tick has to lie between them.
+- A collar includes its bounds. They needn't be whole ticks, but at least one whole tick has to lie between them in the symbols file. A collar from `collar=P` may hold none.
 - Bad input stops the replay before any result is printed. That includes a limit that's empty or off the tick, an order for an unlisted symbol, a symbol that's listed or fitted twice, and a malformed model file.
 - Two names of one order file, even links, are bad input, and the later name is reported. Separate files with equal contents all count, as do equal rows. Every order file has to exist before the first is read.
 - A price is printed with as many decimal places as its tick has.
-- The model is only asked when two or more tied prices lie inside the collar, so other symbols need no coefficients.
+- The model is only asked when two or more tied prices lie inside the collar, so other symbols need no coefficients. With `--what-if` it's asked once if either side needs it, and a tie that pressure or the previous close settles doesn't. If it gives no reference, only a side that needs one is undecided, and the symbol gets one warning.
 - The model's inputs and its price are floats, which is precise enough. README.md gives their limit.
 - The model works in decimals, so that a float's error doesn't decide between two ticks that are equally near.
 - A price that the model returns past the halfway point between two ticks goes to the higher, however little it's past. One above 10,000,000,000 counts as that much.
@@ -36,3 +39,8 @@
 - The program doesn't wait for Python to end, so a crash or a freeze after its last answer has no effect.
 - The model's first load has three tries too, of 10 seconds each. If all fail, the program exits with 2, prints no results and names the model file. A malformed model is refused at the first try.
 - If the helper process that starts Python is killed, the program may exit with 101.
+- `collar=P` replaces the listed collar, so it can be wider. P is read as prices are, by its value, so 1.500 and 15e-1 are both 1.5.
+- `tie=pressure` looks at all the tied prices, including any outside the collar, unless `search=collar` leaves those out.
+- Ticks above the highest price allowed are searched too, up to the 10^16th. So where a market buy ties them all, `tie=pressure` opens at the collar's top by the rule `collar`, even if that's 10,000,000,000. With a tick of 0.000001 there's no higher one, and the rule there is `pressure`.
+- Several `--what-if` options count as one list. A change is repeated if its name is, even with another value. The changes are checked before any file is read.
+- Symbols that only the changed side asks about count toward the three timeouts in a row.
