@@ -8,32 +8,37 @@ import ./book { Book, Cross, Ticks, max_ticks }
 // Every tick from low to high.
 pub data Span { low: Ticks, high: Ticks } where low <= high
 
+pub const all_prices = Span { low: 1, high: max_ticks }
+
 pub spec fn beats(book: Book, price: Int, other: Int) -> Bool {
   book.volume(price) > book.volume(other)
     or (book.volume(price) == book.volume(other)
       and book.imbalance(price).abs() < book.imbalance(other).abs())
 }
 
-pub fn find(book: Book) -> Span {
+// Only the prices in `searched` compete.
+pub fn find(book: Book, searched: Span = all_prices) -> Span {
+  claim searched.low <= result.low and result.high <= searched.high
+
   // No price beats those in the result, and they beat all the others.
-  claim every price: Ticks { not beats(book, price, result.low) }
-  claim every price: Ticks {
+  claim every price in searched.low..=searched.high { not beats(book, price, result.low) }
+  claim every price in searched.low..=searched.high {
     (result.low <= price <= result.high) == not beats(book, result.low, price)
   }
 
   proof book.curves_are_monotonic()
 
   // One of the two prices around the change of sign is among the best, or both are.
-  turn = last_price_over(book, -1)
-  below = book.cross_at(max(turn, 1))
-  above = book.cross_at(min(turn + 1, max_ticks))
+  turn = last_price_over(book, searched, -1)
+  below = book.cross_at(max(turn, searched.low))
+  above = book.cross_at(min(turn + 1, searched.high))
   lowest = if is_better(above, below) { above } else { below }
   highest = if is_better(below, above) { below } else { above }
 
   // Prices with the same imbalance have the same demand and supply, so they tie.
   Span {
-    low: last_price_over(book, lowest.imbalance) + 1,
-    high: last_price_over(book, highest.imbalance - 1),
+    low: last_price_over(book, searched, lowest.imbalance) + 1,
+    high: last_price_over(book, searched, highest.imbalance - 1),
   }
 }
 
@@ -41,18 +46,21 @@ fn is_better(cross: Cross, other: Cross) -> Bool {
   (cross.volume, -cross.imbalance.abs()) > (other.volume, -other.imbalance.abs())
 }
 
-// Returns the highest price whose imbalance is over `threshold`, or 0 if there's none.
-fn last_price_over(book: Book, threshold: Int) -> Int {
-  claim 0 <= result <= max_ticks
-  claim every price: Ticks { (price <= result) == (book.imbalance(price) > threshold) }
+// Returns the highest price whose imbalance is over `threshold`, or the one just below `searched`
+// if there's none.
+fn last_price_over(book: Book, searched: Span, threshold: Int) -> Int {
+  claim searched.low - 1 <= result <= searched.high
+  claim every price in searched.low..=searched.high {
+    (price <= result) == (book.imbalance(price) > threshold)
+  }
 
   // The imbalance never rises with the price, so one price settles all those on one side of it.
   proof book.curves_are_monotonic()
 
-  var over = 0, not_over = max_ticks + 1
+  var over = searched.low - 1, not_over = searched.high + 1
   while not_over - over > 1 {
-    invariant over == 0 or book.imbalance(over) > threshold
-    invariant not_over > max_ticks or book.imbalance(not_over) <= threshold
+    invariant over < searched.low or book.imbalance(over) > threshold
+    invariant not_over > searched.high or book.imbalance(not_over) <= threshold
 
     middle = (over + not_over) / 2
     if book.cross_at(middle).imbalance > threshold { over = middle } else { not_over = middle }

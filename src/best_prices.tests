@@ -1,4 +1,4 @@
-import ./plain { PlainOrder, book_of, buy, sell }
+import ./plain { PlainOrder, SmallPrice, book_of, buy, sell }
 
 test "the most volume wins, even with a larger imbalance" {
   book = book_of([buy(1, 5), buy(3, 4), buy(3, 4), sell(2, 4)])
@@ -29,5 +29,16 @@ test "the best price can be the lowest or the highest there is" {
 test "it agrees with trying every price" (orders: List<PlainOrder>) {
   tied = plain.least_imbalance(plain.most_volume(orders)).map(level => level.price)
   best = find(book_of(orders))
+  for price in 1..=plain.top_price { expect tied.has(price) == (best.low <= price <= best.high) }
+}
+
+test "it agrees with trying every price in a span" (
+  orders: List<PlainOrder>,
+  bound: SmallPrice,
+  other_bound: SmallPrice,
+) {
+  (low, high) = (min(bound, other_bound), max(bound, other_bound))
+  tied = plain.least_imbalance(plain.most_volume(orders, low, high)).map(level => level.price)
+  best = find(book_of(orders), Span { low, high })
   for price in 1..=plain.top_price { expect tied.has(price) == (best.low <= price <= best.high) }
 }

@@ -37,8 +37,8 @@ pub fn level_at(orders: [PlainOrder], price: Int) -> Level {
   Level { price, volume: min(bought, sold), imbalance: bought - sold }
 }
 
-pub fn most_volume(orders: [PlainOrder]) -> List<Level> {
-  levels = List.filled_by(top_price, index => level_at(orders, index + 1))
+pub fn most_volume(orders: [PlainOrder], low: Int = 1, high: Int = top_price) -> List<Level> {
+  levels = List.filled_by(high - low + 1, index => level_at(orders, low + index))
   levels.filter(level => levels.all(other => other.volume <= level.volume))
 }
 
