@@ -1,7 +1,13 @@
 // The uncrossing rules, which choose one symbol's opening price.
-import ./best_prices { Span, beats }
-import ./book { Book, Ticks }
+import ./best_prices { Span, all_prices, beats }
+import ./book { Book, Ticks, max_ticks }
 import ./listing { Listing, Price, Reference }
+
+// Which ticks compete.
+pub type Search = everywhere | collar
+
+// The defaults are today's rules.
+pub data Rules { search: Search = :everywhere }
 
 pub type Rule = volume | imbalance | reference | collar
 
@@ -13,8 +19,14 @@ pub type Outcome =
   | outside_collar  // Orders cross, but nothing trades at a price inside the collar.
   | tied            // It takes a reference to choose, and none was given.
 
-pub fn uncross(listing: Listing, book: Book, reference: Reference?) -> Outcome {
+pub fn uncross(
+  listing: Listing,
+  book: Book,
+  reference: Reference?,
+  rules: Rules = Rules {},
+) -> Outcome {
   spec collar = listing.collar
+  spec rivals = competing(listing, rules)
 
   // No book, however large its orders, can end the day.
   claim never panics
@@ -38,14 +50,14 @@ pub fn uncross(listing: Listing, book: Book, reference: Reference?) -> Outcome {
   // If any of the best prices lies in the collar, the symbol opens at one of those.
   claim if result is :opened(opening) {
     every best in collar.low..=collar.high {
-      if is_best(book, best) { is_best(book, ticks_of(listing, opening)) }
+      if is_best(book, rivals, best) { is_best(book, rivals, ticks_of(listing, opening)) }
     }
   }
 
   // If none does, the symbol opens at the edge that's nearer to them, whatever the reference.
-  claim if result is :opened(opening) and not is_best(book, ticks_of(listing, opening)) {
-    every best: Ticks {
-      if is_best(book, best) {
+  claim if result is :opened(opening) and not is_best(book, rivals, ticks_of(listing, opening)) {
+    every best in rivals.low..=rivals.high {
+      if is_best(book, rivals, best) {
         (best < collar.low and ticks_of(listing, opening) == collar.low)
           or (best > collar.high and ticks_of(listing, opening) == collar.high)
       }
@@ -55,7 +67,7 @@ pub fn uncross(listing: Listing, book: Book, reference: Reference?) -> Outcome {
   // Of the best prices in the collar, it's the nearest to the reference, or the lower of two.
   claim if result is :opened(opening) {
     every other in collar.low..=collar.high {
-      if is_best(book, other) and other != ticks_of(listing, opening) {
+      if is_best(book, rivals, other) and other != ticks_of(listing, opening) {
         reference is some(target)
           and is_preferred(listing, target, ticks_of(listing, opening), other)
       }
@@ -64,8 +76,11 @@ pub fn uncross(listing: Listing, book: Book, reference: Reference?) -> Outcome {
 
   // The rule that's named is the one that decided the price.
   claim if result is :opened(opening) {
-    opening.rule == deciding_rule(listing, book, reference, ticks_of(listing, opening))
+    opening.rule == deciding_rule(listing, book, reference, rules, ticks_of(listing, opening))
   }
+
+  // If only the collar's ticks compete, nothing is clamped.
+  claim if rules.search is :collar and result is :opened(opening) { opening.rule is not :collar }
 
   // A symbol is unopened exactly when nothing can trade inside its collar.
   claim (result is :no_cross) == every price: Ticks { book.volume(price) == 0 }
@@ -74,21 +89,25 @@ pub fn uncross(listing: Listing, book: Book, reference: Reference?) -> Outcome {
 
   // A reference settles every tie, and is only needed if two prices in the collar are tied.
   claim if result is :tied {
-    reference is none
-      and any price in collar.low..collar.high { is_best(book, price) and is_best(book, price + 1) }
+    reference is none and any price in collar.low..collar.high {
+      is_best(book, rivals, price) and is_best(book, rivals, price + 1)
+    }
   }
 
   proof book.curves_are_monotonic()
 
-  best = best_prices.find(book)
-  if book.cross_at(best.low).volume == 0 { return :no_cross }
+  searched = if rules.search is :collar { listing.collar } else { all_prices }
+  best = best_prices.find(book, searched)
+  if book.cross_at(best.low).volume == 0 {
+    return if searched == all_prices { :no_cross } else { unopened(book) }
+  }
 
   allowed = Span { low: clamped(best.low, listing), high: clamped(best.high, listing) }
   if book.cross_at(allowed.low).volume == 0 { return :outside_collar }
 
   // If clamping leaves one price, no reference could change it.
   if allowed.low == allowed.high {
-    rule = if allowed == best { rule_for_sole_best(book, best.low) } else { :collar }
+    rule = if allowed == best { rule_for_sole_best(book, searched, best.low) } else { :collar }
     return :opened(opening_at(listing, book, allowed.low, rule))
   }
 
@@ -98,17 +117,28 @@ pub fn uncross(listing: Listing, book: Book, reference: Reference?) -> Outcome {
   :opened(opening_at(listing, book, price, if price == nearest { :reference } else { :collar }))
 }
 
+// Says why a symbol is unopened, when nothing trades inside its collar.
+pub fn unopened(book: Book) -> Outcome {
+  claim result is :no_cross | :outside_collar
+  claim (result is :no_cross) == every price: Ticks { book.volume(price) == 0 }
+
+  proof book.curves_are_monotonic()
+
+  if book.cross_at(best_prices.find(book).low).volume == 0 { :no_cross } else { :outside_collar }
+}
+
 // Whatever the model says, or if it says nothing, only the choice among tied prices can change.
 pub proof fn reference_only_breaks_ties(
   listing: Listing,
   book: Book,
   one: Reference,
   other: Reference,
+  rules: Rules,
 ) {
-  claim uncross(listing, book, none) is :tied
-    or uncross(listing, book, none) == uncross(listing, book, one)
-  claim if uncross(listing, book, one) is :opened(first) {
-    uncross(listing, book, other) is :opened(second)
+  claim uncross(listing, book, none, rules) is :tied
+    or uncross(listing, book, none, rules) == uncross(listing, book, one, rules)
+  claim if uncross(listing, book, one, rules) is :opened(first) {
+    uncross(listing, book, other, rules) is :opened(second)
       and first.volume == second.volume
       and first.imbalance.abs() == second.imbalance.abs()
   }
@@ -119,14 +149,14 @@ fn clamped(price: Ticks, listing: Listing) -> Ticks {
 }
 
 // The prices with the most volume form one run, so a price has a rival only if a neighbor is one.
-fn rule_for_sole_best(book: Book, price: Ticks) -> Rule {
-  claim if is_best(book, price) {
-    result == if has_most_volume_alone(book, price) { :volume } else { :imbalance }
+fn rule_for_sole_best(book: Book, searched: Span, price: Ticks) -> Rule {
+  claim if searched.low <= price <= searched.high and is_best(book, searched, price) {
+    result == if has_most_volume_alone(book, searched, price) { :volume } else { :imbalance }
   }
 
   volume = book.cross_at(price).volume
   has_rival = [price - 1, price + 1].any(
-    next => Ticks.of(next) is some(rival) and book.cross_at(rival).volume == volume
+    next => searched.low <= next <= searched.high and book.cross_at(next).volume == volume
   )
   if has_rival { :imbalance } else { :volume }
 }
@@ -140,36 +170,62 @@ spec fn ticks_of(listing: Listing, opening: Opening) -> Int {
   opening.price.units / listing.terms.tick.units
 }
 
-// No price beats it, whether inside the collar or outside.
-spec fn is_best(book: Book, price: Int) -> Bool {
-  every other: Ticks { not beats(book, other, price) }
+spec fn competing(listing: Listing, rules: Rules) -> Span {
+  match rules.search {
+    :everywhere => Span { low: 1, high: max_ticks }
+    :collar => listing.collar
+  }
+}
+
+// No price that competes beats it.
+spec fn is_best(book: Book, rivals: Span, price: Int) -> Bool {
+  every other in rivals.low..=rivals.high { not beats(book, other, price) }
 }
 
 // The first rule that singles out `price`, as README.md's table describes them.
-spec fn deciding_rule(listing: Listing, book: Book, reference: Reference?, price: Int) -> Rule {
-  if has_most_volume_alone(book, price) {
+spec fn deciding_rule(
+  listing: Listing,
+  book: Book,
+  reference: Reference?,
+  rules: Rules,
+  price: Int,
+) -> Rule {
+  rivals = competing(listing, rules)
+  if has_most_volume_alone(book, rivals, price) {
     :volume
-  } else if every other: Ticks { other == price or beats(book, price, other) } {
+  } else if every other in rivals.low..=rivals.high {
+    other == price or beats(book, price, other)
+  } {
     :imbalance
-  } else if reference is some(target) and wins_tie(listing, book, target, price) {
+  } else if reference is some(target) and wins_tie(listing, book, rivals, target, price) {
     :reference
   } else {
     :collar
   }
 }
 
-spec fn has_most_volume_alone(book: Book, price: Int) -> Bool {
-  every other: Ticks { other == price or book.volume(other) < book.volume(price) }
+spec fn has_most_volume_alone(book: Book, rivals: Span, price: Int) -> Bool {
+  every other in rivals.low..=rivals.high {
+    other == price or book.volume(other) < book.volume(price)
+  }
 }
 
 // It's one of several best prices in the collar, and none is preferred to it, even outside.
-spec fn wins_tie(listing: Listing, book: Book, reference: Reference, price: Int) -> Bool {
-  is_best(book, price)
+spec fn wins_tie(
+  listing: Listing,
+  book: Book,
+  rivals: Span,
+  reference: Reference,
+  price: Int,
+) -> Bool {
+  is_best(book, rivals, price)
     and any other in listing.collar.low..=listing.collar.high {
-      other != price and is_best(book, other)
+      other != price and is_best(book, rivals, other)
     }
-    and every other: Ticks {
-      if other != price and is_best(book, other) { is_preferred(listing, reference, price, other) }
+    and every other in rivals.low..=rivals.high {
+      if other != price and is_best(book, rivals, other) {
+        is_preferred(listing, reference, price, other)
+      }
     }
 }
 

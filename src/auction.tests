@@ -2,8 +2,8 @@ import ./listing { Amount, FineAmount }
 import ./plain { PlainOrder, SmallPrice, book_of, buy, listed, sell }
 
 // The tick is 1, and the collar is from 3 to 6.
-fn outcome(orders: [PlainOrder], reference: Reference? = none) -> Outcome {
-  uncross(listed(1, 3, 6), book_of(orders), reference)
+fn outcome(orders: [PlainOrder], reference: Reference? = none, rules: Rules = Rules {}) -> Outcome {
+  uncross(listed(1, 3, 6), book_of(orders), reference, rules)
 }
 
 fn opened(price: Price, volume: Int, imbalance: Int, rule: Rule) -> Outcome {
@@ -64,10 +64,45 @@ test "a symbol stays unopened if nothing can trade" {
   expect outcome([buy(1, 8), sell(1, 7)], 4) == :outside_collar
 }
 
+const in_collar = Rules { search: :collar }
+
+test "if only the collar's ticks compete, the step that leaves one of them is named" {
+  expect outcome([buy(3, 8), sell(1, 6), sell(1, 8)], none, in_collar) == opened(6, 1, 2, :volume)
+  expect outcome([buy(3, 8), buy(1, 5), sell(1, 4), sell(1, 8)], none, in_collar)
+    == opened(6, 1, 2, :imbalance)
+  expect uncross(listed(1, 5, 5), book_of([buy(2, none), sell(2, none)]), none, in_collar)
+    == opened(5, 2, 0, :volume)
+}
+
+test "if only the collar's ticks compete, a better price outside doesn't settle their tie" {
+  orders = [buy(3, none), sell(1, 4), sell(1, 8)]
+  expect outcome(orders) == opened(6, 1, 2, :collar)
+  expect outcome(orders, none, in_collar) == :tied
+  expect outcome(orders, 5, in_collar) == opened(5, 1, 2, :reference)
+  expect outcome(orders, 8, in_collar) == opened(6, 1, 2, :reference)
+}
+
+test "if only the collar's ticks compete, a cross outside it is still reported" {
+  expect outcome([buy(1, 8), sell(1, 7)], none, in_collar) == :outside_collar
+  expect outcome([buy(1, 4), sell(1, 5)], none, in_collar) == :no_cross
+}
+
 // The spec's steps, in its order, over every price. The tick is 0.05.
-fn by_the_spec(orders: [PlainOrder], low: Int, high: Int, reference_cents: Int) -> Outcome {
-  by_volume = plain.most_volume(orders)
-  if by_volume[0].volume == 0 { return :no_cross }
+fn by_the_spec(
+  orders: [PlainOrder],
+  low: Int,
+  high: Int,
+  reference_cents: Int,
+  rules: Rules,
+) -> Outcome {
+  everywhere = plain.most_volume(orders)
+  if everywhere[0].volume == 0 { return :no_cross }
+
+  by_volume = if rules.search is :collar {
+    plain.most_volume(orders, low, high)
+  } else {
+    everywhere
+  }
 
   tied = plain.least_imbalance(by_volume).map(level => level.price)
   nearest = tied.sorted_by(price => ((price * 5 - reference_cents).abs(), price))[0]
@@ -99,14 +134,15 @@ test "it agrees with following the spec step by step" (
 ) {
   (low, high) = (min(bound, other_bound), max(bound, other_bound))
   listing = listed(0.05, Amount.units(low * 50_000), Amount.units(high * 50_000))
-  expected = by_the_spec(orders, low, high, reference_cents)
+  rules = Rules { search: each(Search.all) }
+  expected = by_the_spec(orders, low, high, reference_cents, rules)
   reference = FineAmount.units(reference_cents * 1_000_000)
-  expect uncross(listing, book_of(orders), reference) == expected
+  expect uncross(listing, book_of(orders), reference, rules) == expected
 
   // A reference is only asked for when it could move the price.
-  if by_the_spec(orders, low, high, 0) == by_the_spec(orders, low, high, 60) {
-    expect uncross(listing, book_of(orders), none) == expected
+  if by_the_spec(orders, low, high, 0, rules) == by_the_spec(orders, low, high, 60, rules) {
+    expect uncross(listing, book_of(orders), none, rules) == expected
   } else {
-    expect uncross(listing, book_of(orders), none) == :tied
+    expect uncross(listing, book_of(orders), none, rules) == :tied
   }
 }
