@@ -1,15 +1,18 @@
 // The uncrossing rules, which choose one symbol's opening price.
 import ./best_prices { Span, all_prices, beats }
-import ./book { Book, Ticks, max_ticks }
+import ./book { Book, Side, Ticks, max_ticks }
 import ./listing { Listing, Price, Reference }
 
 // Which ticks compete.
 pub type Search = everywhere | collar
 
-// The defaults are today's rules.
-pub data Rules { search: Search = :everywhere }
+// The step that comes after the imbalance. A tie that pressure leaves goes on to the reference.
+pub type TieStep = reference | pressure
 
-pub type Rule = volume | imbalance | reference | collar
+// The defaults are today's rules.
+pub data Rules { search: Search = :everywhere, tie: TieStep = :reference }
+
+pub type Rule = volume | imbalance | pressure | reference | collar
 
 pub data Opening { price: Price, volume: Int, imbalance: Int, rule: Rule }
 
@@ -64,12 +67,12 @@ pub fn uncross(
     }
   }
 
-  // Of the best prices in the collar, it's the nearest to the reference, or the lower of two.
+  // Of the best prices in the collar, it's the highest or the lowest if pressure decides. Otherwise
+  // it's the nearest to the reference, or the lower of two.
   claim if result is :opened(opening) {
     every other in collar.low..=collar.high {
       if is_best(book, rivals, other) and other != ticks_of(listing, opening) {
-        reference is some(target)
-          and is_preferred(listing, target, ticks_of(listing, opening), other)
+        is_preferred(listing, book, reference, rules, ticks_of(listing, opening), other)
       }
     }
   }
@@ -87,11 +90,14 @@ pub fn uncross(
   claim (result is :no_cross | :outside_collar)
     == every price in collar.low..=collar.high { book.volume(price) == 0 }
 
-  // A reference settles every tie, and is only needed if two prices in the collar are tied.
+  // A reference settles every tie, and is only needed if two prices in the collar are tied and
+  // pressure doesn't choose.
   claim if result is :tied {
-    reference is none and any price in collar.low..collar.high {
-      is_best(book, rivals, price) and is_best(book, rivals, price + 1)
-    }
+    reference is none
+      and pressing_side(listing, book, rules) is none
+      and any price in collar.low..collar.high {
+        is_best(book, rivals, price) and is_best(book, rivals, price + 1)
+      }
   }
 
   proof book.curves_are_monotonic()
@@ -111,10 +117,12 @@ pub fn uncross(
     return :opened(opening_at(listing, book, allowed.low, rule))
   }
 
+  if rules.tie is :pressure and pressed_price(book, best) is some(winner) {
+    return :opened(clamped_opening(listing, book, winner, :pressure))
+  }
+
   target = reference else return :tied
-  nearest = listing.nearest(best, target)
-  price = clamped(nearest, listing)
-  :opened(opening_at(listing, book, price, if price == nearest { :reference } else { :collar }))
+  :opened(clamped_opening(listing, book, listing.nearest(best, target), :reference))
 }
 
 // Says why a symbol is unopened, when nothing trades inside its collar.
@@ -161,6 +169,19 @@ fn rule_for_sole_best(book: Book, searched: Span, price: Ticks) -> Rule {
   if has_rival { :imbalance } else { :volume }
 }
 
+// The imbalance never rises with the price, so one end of the tie speaks for all of it.
+fn pressed_price(book: Book, tied: Span) -> Ticks? {
+  if book.cross_at(tied.high).imbalance > 0 { return tied.high }
+  if book.cross_at(tied.low).imbalance < 0 { return tied.low }
+  none
+}
+
+// Opens at the price that `rule` chose from a tie, unless the collar moves it.
+fn clamped_opening(listing: Listing, book: Book, winner: Ticks, rule: Rule) -> Opening {
+  price = clamped(winner, listing)
+  opening_at(listing, book, price, if price == winner { rule } else { :collar })
+}
+
 fn opening_at(listing: Listing, book: Book, price: Ticks, rule: Rule) -> Opening {
   cross = book.cross_at(price)
   Opening { price: listing.price_at(price), volume: cross.volume, imbalance: cross.imbalance, rule }
@@ -197,10 +218,12 @@ spec fn deciding_rule(
     other == price or beats(book, price, other)
   } {
     :imbalance
-  } else if reference is some(target) and wins_tie(listing, book, rivals, target, price) {
+  } else if not wins_tie(listing, book, reference, rules, price) {
+    :collar
+  } else if pressing_side(listing, book, rules) is none {
     :reference
   } else {
-    :collar
+    :pressure
   }
 }
 
@@ -214,22 +237,62 @@ spec fn has_most_volume_alone(book: Book, rivals: Span, price: Int) -> Bool {
 spec fn wins_tie(
   listing: Listing,
   book: Book,
-  rivals: Span,
-  reference: Reference,
+  reference: Reference?,
+  rules: Rules,
   price: Int,
 ) -> Bool {
+  rivals = competing(listing, rules)
   is_best(book, rivals, price)
     and any other in listing.collar.low..=listing.collar.high {
       other != price and is_best(book, rivals, other)
     }
     and every other in rivals.low..=rivals.high {
       if other != price and is_best(book, rivals, other) {
-        is_preferred(listing, reference, price, other)
+        is_preferred(listing, book, reference, rules, price, other)
       }
     }
 }
 
-spec fn is_preferred(listing: Listing, reference: Reference, price: Int, other: Int) -> Bool {
+// Whether `price` wins a tie with `other`.
+spec fn is_preferred(
+  listing: Listing,
+  book: Book,
+  reference: Reference?,
+  rules: Rules,
+  price: Int,
+  other: Int,
+) -> Bool {
+  match pressing_side(listing, book, rules) {
+    some(:buy) => price > other
+    some(:sell) => price < other
+    none => reference is some(target) and is_nearer(listing, target, price, other)
+  }
+}
+
+// The side that's left over at every one of the best prices, if the rules look at that.
+spec fn pressing_side(listing: Listing, book: Book, rules: Rules) -> Side? {
+  rivals = competing(listing, rules)
+  buyers_press = every price in rivals.low..=rivals.high {
+    if is_best(book, rivals, price) { book.demand(price) > book.supply(price) }
+  }
+
+  sellers_press = every price in rivals.low..=rivals.high {
+    if is_best(book, rivals, price) { book.supply(price) > book.demand(price) }
+  }
+
+  if rules.tie is not :pressure {
+    none
+  } else if buyers_press {
+    :buy
+  } else if sellers_press {
+    :sell
+  } else {
+    none
+  }
+}
+
+// Of two that are equally near, the lower counts as nearer.
+spec fn is_nearer(listing: Listing, reference: Reference, price: Int, other: Int) -> Bool {
   listing.distance(price, reference) < listing.distance(other, reference)
     or (listing.distance(price, reference) == listing.distance(other, reference) and price < other)
 }

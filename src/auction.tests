@@ -87,6 +87,35 @@ test "if only the collar's ticks compete, a cross outside it is still reported" 
   expect outcome([buy(1, 4), sell(1, 5)], none, in_collar) == :no_cross
 }
 
+const by_pressure = Rules { tie: :pressure }
+
+test "pressure takes the highest tied price for buyers, and the lowest for sellers" {
+  reference: Reference? = each(none, 1, 9)
+  expect outcome([buy(3, 5), sell(1, 4)], reference, by_pressure) == opened(5, 1, 2, :pressure)
+  expect outcome([buy(1, 5), sell(3, 4)], reference, by_pressure) == opened(4, 1, -2, :pressure)
+}
+
+test "a tie that's balanced, or has both sides over, goes on to the reference" {
+  expect outcome([buy(1, 6), sell(1, 3)], none, by_pressure) == :tied
+
+  // Sellers are only left over above the collar.
+  orders = [buy(2, 8), buy(1, 6), sell(2, 3), sell(1, 7)]
+  expect outcome(orders, 4, by_pressure) == opened(4, 2, 1, :reference)
+  expect outcome(orders, 4, Rules { search: :collar, tie: :pressure }) == opened(6, 2, 1, :pressure)
+}
+
+test "the collar is named if it moves pressure's choice, or leaves one tied price" {
+  expect outcome([buy(3, none), sell(1, 4)], none, by_pressure) == opened(6, 1, 2, :collar)
+  expect outcome([buy(1, 8), sell(3, 6)], none, by_pressure) == opened(6, 1, -2, :collar)
+}
+
+test "a market buy presses past the highest price, unless no tick lies beyond it" {
+  book = book_of([buy(3, none), sell(1, 4)])
+  (tick, rule): (Price, Rule) = each((1, :collar), (0.000001, :pressure))
+  expect uncross(listed(tick, 0, 10_000_000_000), book, none, by_pressure)
+    == opened(10_000_000_000, 1, 2, rule)
+}
+
 // The spec's steps, in its order, over every price. The tick is 0.05.
 fn by_the_spec(
   orders: [PlainOrder],
@@ -104,12 +133,23 @@ fn by_the_spec(
     everywhere
   }
 
-  tied = plain.least_imbalance(by_volume).map(level => level.price)
+  by_imbalance = plain.least_imbalance(by_volume)
+  tied = by_imbalance.map(level => level.price)
+  buyers_press = rules.tie is :pressure and by_imbalance.all(level => level.imbalance > 0)
+  sellers_press = rules.tie is :pressure and by_imbalance.all(level => level.imbalance < 0)
   nearest = tied.sorted_by(price => ((price * 5 - reference_cents).abs(), price))[0]
-  level = plain.level_at(orders, nearest.clamp(low, high))
+  winner = if buyers_press {
+    tied[tied.size - 1]
+  } else if sellers_press {
+    tied[0]
+  } else {
+    nearest
+  }
+
+  level = plain.level_at(orders, winner.clamp(low, high))
   if level.volume == 0 { return :outside_collar }
 
-  rule: Rule = if level.price != nearest {
+  rule: Rule = if level.price != winner {
     :collar
   } else if by_volume.size == 1 {
     :volume
@@ -117,6 +157,8 @@ fn by_the_spec(
     :imbalance
   } else if tied.count(price => low <= price <= high) == 1 {
     :collar
+  } else if buyers_press or sellers_press {
+    :pressure
   } else {
     :reference
   }
@@ -134,7 +176,7 @@ test "it agrees with following the spec step by step" (
 ) {
   (low, high) = (min(bound, other_bound), max(bound, other_bound))
   listing = listed(0.05, Amount.units(low * 50_000), Amount.units(high * 50_000))
-  rules = Rules { search: each(Search.all) }
+  rules = Rules { search: each(Search.all), tie: each(TieStep.all) }
   expected = by_the_spec(orders, low, high, reference_cents, rules)
   reference = FineAmount.units(reference_cents * 1_000_000)
   expect uncross(listing, book_of(orders), reference, rules) == expected
