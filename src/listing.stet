@@ -11,6 +11,9 @@ pub type PriceOrZero = Amount where 0 <= it <= 10_000_000_000
 pub type FineAmount = Decimal(8)
 pub type Reference = FineAmount where 0 <= it <= 10_000_000_000
 
+pub type Hundredths = Decimal(2)
+pub type Percent = Hundredths where 0 <= it <= 100
+
 // A row of the symbols file. The collar includes its bounds, which needn't be whole ticks.
 pub data Terms {
   symbol: Text,
@@ -42,6 +45,43 @@ pub fn Listing.of(take terms: Terms) -> Listing? {
   high = terms.collar_high.units / terms.tick.units
   if low > high { return none }
   Listing { terms, collar: Span { low, high } }
+}
+
+// The same symbol, with a collar that reaches `percent` to either side of the previous close.
+// Returns none if no whole tick lies inside that.
+pub fn Listing.with_collar(self, percent: Percent) -> Listing? {
+  claim if result is some(changed) {
+    changed.terms.tick == @terms.tick and every ticks: Ticks {
+      (changed.collar.low <= ticks <= changed.collar.high) == @is_near_close(ticks, percent)
+    }
+  }
+
+  claim if result is none {
+    every ticks: Ticks { not @is_near_close(ticks, percent) }
+  }
+
+  // Rounding down loses no tick, since the close and every tick are whole Amounts.
+  close = @terms.previous_close
+  reach = close.mul_div(percent.units, 10_000, :down) else never
+  Listing.of(Terms {
+    ..@terms,
+    collar_low: close - reach,
+    collar_high: min(close + reach, 10_000_000_000),
+  })
+}
+
+// The tick is an allowed price, and is within exactly `percent` of the previous close.
+pub spec fn Listing.is_near_close(self, ticks: Int, percent: Percent) -> Bool {
+  units = ticks * @terms.tick.units
+  close = @terms.previous_close.units
+  close * (10_000 - percent.units) <= units * 10_000 <= close * (10_000 + percent.units)
+    and units <= 10_000_000_000 * 1_000_000
+}
+
+pub fn Listing.close_as_reference(self) -> Reference {
+  claim result.units == @terms.previous_close.units * 100
+
+  FineAmount.units(@terms.previous_close.units * 100)
 }
 
 // Returns none if the price isn't a whole tick.

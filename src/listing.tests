@@ -13,6 +13,24 @@ test "a collar has to hold a tick" {
   expect Listing.of(terms(0.05, 0, 0.04)) is none
 }
 
+fn collar_around(tick: Price, previous_close: Price, percent: Percent) -> Span? {
+  listing = try Listing.of(Terms { ..terms(tick, tick, tick), previous_close })
+  listing.with_collar(percent)?.collar
+}
+
+test "a collar around the close includes its exact bounds, and nothing past them" {
+  expect collar_around(0.01, 10, 2) == Span { low: 980, high: 1020 }
+  expect collar_around(0.01, 10, 1.99) == Span { low: 981, high: 1019 }
+  expect collar_around(0.000001, 0.009999, 0.01) == Span { low: 9999, high: 9999 }
+  expect collar_around(0.01, 10, 0) == Span { low: 1000, high: 1000 }
+  expect collar_around(1, 10.5, 2) is none
+}
+
+test "a collar around the close only holds allowed prices" {
+  expect collar_around(0.000001, 10_000_000_000, 100) == Span { low: 1, high: max_ticks }
+  expect collar_around(6_000_000_000, 10_000_000_000, 30) is none
+}
+
 test "only a whole tick converts" {
   listing = listed(0.05, 9, 11)
   expect listing.ticks_in(10.05) == 201 and listing.price_at(201) == 10.05

@@ -1,0 +1,46 @@
+import ./auction { Opening }
+import ./listing { Price, Terms }
+import ./plain { PlainOrder, book_of, buy, sell }
+
+// The tick is 1, and today's collar is from 3 to 6.
+fn closed_at(previous_close: Price) -> Listing {
+  Listing.of(Terms { ..plain.terms(1, 3, 6), previous_close }) else panic("the collar holds a tick")
+}
+
+fn price_of(outcome: Outcome) -> Price? {
+  if outcome is :opened(opening) { opening.price } else { none }
+}
+
+test "a changed collar replaces today's, even if it's wider" {
+  book = book_of([buy(2, 8), sell(1, 4), sell(1, 8)])
+  expect Changes { collar: 60 }.outcome(closed_at(5), book, none)
+    == :opened(Opening { price: 8, volume: 2, imbalance: 0, rule: :volume })
+  expect Changes { collar: 0 }.outcome(closed_at(5), book, none)
+    == :opened(Opening { price: 5, volume: 1, imbalance: 1, rule: :collar })
+}
+
+test "a collar that holds no tick is only blamed if orders cross" {
+  changes = Changes { collar: 2, rules: Rules { search: each(:everywhere, :collar) } }
+  expect changes.outcome(closed_at(4.5), book_of([buy(1, 5), sell(1, 4)]), none) == :outside_collar
+  expect changes.outcome(closed_at(4.5), book_of([buy(1, 4), sell(1, 5)]), none) == :no_cross
+}
+
+test "the previous close replaces the model's reference, and halfway goes to the lower tick" {
+  book = book_of([buy(1, 6), sell(1, 3)])
+  changes = Changes { reference: :close }
+  expect price_of(changes.outcome(closed_at(4.5), book, each(none, 6))) == 4
+  expect price_of(changes.outcome(closed_at(4.500001), book, each(none, 6))) == 5
+}
+
+test "the previous close keeps digits that a float would lose" {
+  terms = Terms { ..plain.terms(0.000001, 0, 10_000_000_000), previous_close: 9999999999.999997 }
+  listing = Listing.of(terms) else panic("the collar holds a tick")
+  book = book_of([buy(1, none), sell(1, none)])
+  expect price_of(Changes { reference: :close }.outcome(listing, book, none)) == 9999999999.999997
+}
+
+test "changes that come to today's rules move nothing" (orders: List<PlainOrder>) {
+  (listing, book) = (closed_at(4.5), book_of(orders))
+  expect Changes { collar: 33.34, reference: :close }.outcome(listing, book, none)
+    == uncross(listing, book, 4.5)
+}
