@@ -2,6 +2,48 @@ import ./auction { Opening }
 import ./listing { Price, Terms }
 import ./plain { PlainOrder, book_of, buy, sell }
 
+test "each change is read, and they combine in any order" {
+  expect Changes.read("collar=0") == Changes { collar: 0 }
+  expect Changes.read("collar=100.00") == Changes { collar: 100 }
+  expect Changes.read("collar={each("1.5", "1.500", "15e-1")}") == Changes { collar: 1.5 }
+  expect Changes.read("search=collar") == Changes { rules: Rules { search: :collar } }
+  expect Changes.read("tie=pressure") == Changes { rules: Rules { tie: :pressure } }
+  expect Changes.read("reference=close") == Changes { reference: :close }
+
+  all_four = each(
+    "collar=0.01,search=collar,tie=pressure,reference=close",
+    "reference=close,tie=pressure,search=collar,collar=0.01",
+  )
+
+  expect Changes.read(all_four)
+    == Changes { collar: 0.01, rules: Rules { search: :collar, tie: :pressure }, reference: :close }
+}
+
+fn expect_refusal(list: Str, change: Str, problem: Problem) {
+  expect Changes.read(list) fails BadInput { message }
+    and message == "--what-if: the change \"{change}\" {problem.message}"
+}
+
+test "an empty change is refused" {
+  expect_refusal(each("", ",", "collar=1,", ",collar=1", "collar=1,,tie=pressure"), "", :empty)
+}
+
+test "an unknown change is quoted" {
+  change = each("collar", "tie=reference", "search=", "Tie=pressure", " tie=pressure", "é=1")
+  expect_refusal("reference=close,{change}", change, :unknown)
+}
+
+test "a repeated change is quoted, whatever its value" {
+  change = each("collar=0", "search=collar", "tie=pressure", "reference=close")
+  expect_refusal("{change},{change}", change, :repeated)
+  expect_refusal("collar=1,tie=pressure,collar=2", "collar=2", :repeated)
+}
+
+test "a percentage that's out of range, or too fine, is quoted" {
+  change = "collar={each("", "100.01", "-0.01", "1.001", "2%", "nan", "99999999999999999999")}"
+  expect_refusal(change, change, :bad_percent)
+}
+
 // The tick is 1, and today's collar is from 3 to 6.
 fn closed_at(previous_close: Price) -> Listing {
   Listing.of(Terms { ..plain.terms(1, 3, 6), previous_close }) else panic("the collar holds a tick")
