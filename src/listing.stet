@@ -124,8 +124,8 @@ pub fn Listing.nearest(self, span: Span, reference: Reference) -> Ticks {
   rounded.clamp(span.low, span.high)
 }
 
-// Writes a price with as many decimal places as the tick has.
-pub fn Listing.price_text(self, price: Price) -> Text {
+// Writes a price, or a move between two, with as many decimal places as the tick has.
+pub fn Listing.price_text(self, price: Amount) -> Text {
   (_, tick_digits) = @terms.tick.text().without_trailing_zeros().cut('.')
   (whole, digits) = price.text().cut('.')
   if tick_digits is some(shown) and digits is some(all) {

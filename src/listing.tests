@@ -57,6 +57,12 @@ test "a price is written with the tick's decimal places" {
   expect listed(0.000001, 0, 1).price_text(0.000012) == "0.000012"
 }
 
+test "a move is written like a price, with a minus sign if it's a fall" {
+  expect listed(0.01, 9, 11).price_text(-0.3) == "-0.30"
+  expect listed(0.01, 9, 11).price_text(0) == "0.00"
+  expect listed(10, 90, 110).price_text(-20) == "-20"
+}
+
 test "a price reads back from its text" (tick: Price, ticks: u16) {
   listing = listed(tick, 0, 10_000_000_000)
   price = listing.price_at(Int(ticks) % listing.collar.high + 1)
