@@ -1,26 +1,29 @@
-// uncross --symbols FILE --model FILE ORDERS...
+// uncross --symbols FILE --model FILE [--what-if CHANGES] ORDERS...
 //
 // Replays a day's opening auctions, and prints each symbol's result as CSV.
 import cli
 import io
 import system
 import tasks
+import ./changes { Changes }
 import ./day { Day }
 import ./fair_value { FairValue }
 import ./model_file { ModelFile }
 import ./references { References }
-import ./replay { Report, replay }
+import ./replay { Report, replay, replay_both_ways }
 
 // Replays a day's opening auctions, and prints each symbol's opening price.
 data Options {
-  symbols: cli.File,   // CSV with symbol, tick, collar_low, collar_high and previous_close
-  model: cli.File,     // JSON with each symbol's fitted coefficients
+  symbols: cli.File,  // CSV with symbol, tick, collar_low, collar_high and previous_close
+  model: cli.File,    // JSON with each symbol's fitted coefficients
+  // also uncross with collar=P, search=collar, tie=pressure or reference=close, separated by commas
+  what_if: List<Text>,
   orders: OrderFiles,  // CSV with symbol, side, price and quantity
 }
 
 type OrderFiles = List<cli.File> where it.size > 0
 
-Options is cli.Cli { orders as "ORDERS" }
+Options is cli.Cli { what_if as "--what-if CHANGES", orders as "ORDERS" }
 
 const some_undecided: u8 = 1
 const bad_input: u8 = 2
@@ -32,9 +35,17 @@ fn run(options: Options) -> Report {
     any io.stat(path) returned some(stat) { path == options.model.path() and stat.kind is :file }
   }
 
+  // A second --what-if adds to the first, so that no change is dropped unnoticed.
+  what_if: Changes? = if options.what_if.is_empty() {
+    none
+  } else {
+    Changes.read(options.what_if.join(","))
+  }
+
   references = References.load(ModelFile.read(options.model.path()))
   day = Day.read(options.symbols.path(), options.orders.map(file => file.path()))
-  replay(day, references)
+  changes = what_if else return replay(day, references)
+  replay_both_ways(day, changes, references)
 }
 
 // Returning would wait for Python to end, and exit with 101 if it had frozen since its last call.

@@ -182,3 +182,228 @@ test "any symbol is written as it was listed" (pieces: Pieces) with scenarios {
     expect outcome == CommandResult { stdout: results_header + "{cell},opened,10,1,0,volume\n" }
   })
 }
+
+const what_if_header = "symbol,status,price,volume,imbalance,rule,new_status,new_price,new_volume,new_imbalance,new_rule,move,move_bps\n"
+
+fn unfitted(symbol: Str) -> Text {
+  "uncross: {symbol} is undecided: LookupError: the model file has no coefficients for this symbol\n"
+}
+
+test "a changed collar moves prices, and opens or closes symbols" with scenarios {
+  with_day(() => {
+    symbol_rows = """
+      AAA,0.01,9,11,10
+      BBB,0.01,9,11,10
+      CCC,0.01,9.95,10.05,10
+      DDD,1,5,15,10.50
+      EEE,0.05,9,11,10.03
+      FFF,1,5,15,10.50
+
+      """
+    order_rows = """
+      AAA,buy,10.50,300
+      AAA,sell,10.50,200
+      AAA,sell,10.10,100
+      BBB,buy,10.50,100
+      BBB,sell,10.50,100
+      CCC,buy,10.20,700
+      CCC,sell,10.20,700
+      DDD,buy,11,100
+      DDD,sell,11,100
+      EEE,sell,market,300
+      EEE,buy,9.50,200
+      EEE,buy,10.00,100
+      FFF,buy,9,100
+      FFF,sell,11,100
+
+      """
+    expected = """
+      AAA,opened,10.50,300,0,volume,opened,10.20,100,200,collar,-0.30,-285.71
+      BBB,opened,10.50,100,0,volume,unopened,,0,,collar,,
+      CCC,unopened,,0,,collar,opened,10.20,700,0,volume,,
+      DDD,opened,11,100,0,volume,unopened,,0,,collar,,
+      EEE,opened,9.50,300,0,reference,opened,9.85,100,-200,collar,0.35,368.42
+      FFF,unopened,,0,,no_cross,unopened,,0,,no_cross,,
+
+      """
+    write_file("o.csv", orders_header + order_rows)
+    expect run_with(symbol_rows, "what_if_collar.json", "--what-if collar=2 o.csv")
+      == CommandResult { stdout: what_if_header + expected }
+  })
+}
+
+test "a search in the collar can leave just the changed side undecided" with scenarios {
+  with_day(() => {
+    symbol_rows = """
+      AAA,0.01,9,11,10
+      BBB,0.01,9,11,10
+      CCC,0.01,9,11,10
+      DDD,0.01,9,11,10
+      EEE,0.01,9,11,10
+
+      """
+    order_rows = """
+      AAA,buy,market,300
+      AAA,sell,9.50,100
+      AAA,sell,500,1
+      BBB,buy,12,300
+      BBB,sell,12,100
+      BBB,sell,11,100
+      CCC,buy,market,300
+      CCC,sell,9.50,100
+      CCC,sell,500,1
+      DDD,buy,12,100
+      DDD,sell,12,100
+      EEE,buy,12,300
+      EEE,buy,10.99,50
+      EEE,sell,12,100
+      EEE,sell,10,100
+
+      """
+    expected = """
+      AAA,opened,11.00,100,200,collar,opened,10.00,100,200,reference,-1.00,-909.09
+      BBB,opened,11.00,100,200,collar,opened,11.00,100,200,volume,0.00,0.00
+      CCC,opened,11.00,100,200,collar,undecided,,,,no_reference,,
+      DDD,unopened,,0,,collar,unopened,,0,,collar,,
+      EEE,opened,11.00,100,200,collar,opened,11.00,100,200,imbalance,0.00,0.00
+
+      """
+    write_file("o.csv", orders_header + order_rows)
+    expect run_with(symbol_rows, "at_close.json", "--what-if search=collar o.csv")
+      == CommandResult { exit_code: 1, stderr: unfitted("CCC"), stdout: what_if_header + expected }
+  })
+}
+
+test "pressure can decide a tie that today's rules leave undecided" with scenarios {
+  with_day(() => {
+    symbol_rows = """
+      AAA,0.01,9,11,10
+      BBB,0.01,9,11,10
+      CCC,0.01,9,11,10
+      DDD,0.01,9,11,10
+      EEE,0.01,9,11,10
+      FFF,0.01,9,11,10
+      GGG,0.01,9,11,10
+
+      """
+    order_rows = """
+      AAA,buy,10.10,300
+      AAA,sell,9.90,100
+      BBB,buy,10.10,100
+      BBB,sell,9.90,300
+      CCC,buy,11.50,100
+      CCC,buy,11.20,50
+      CCC,sell,9.90,100
+      CCC,sell,11.21,50
+      DDD,buy,market,300
+      DDD,sell,9.90,100
+      EEE,buy,10.10,100
+      EEE,sell,9.90,100
+      FFF,buy,10.10,300
+      FFF,sell,9.90,100
+      GGG,buy,11.50,100
+      GGG,sell,11.00,300
+
+      """
+    expected = """
+      AAA,opened,10.00,100,200,reference,opened,10.10,100,200,pressure,0.10,100.00
+      BBB,opened,10.00,100,-200,reference,opened,9.90,100,-200,pressure,-0.10,-100.00
+      CCC,opened,10.00,100,50,reference,opened,10.00,100,50,reference,0.00,0.00
+      DDD,opened,10.00,100,200,reference,opened,11.00,100,200,collar,1.00,1000.00
+      EEE,opened,10.00,100,0,reference,opened,10.00,100,0,reference,0.00,0.00
+      FFF,undecided,,,,no_reference,opened,10.10,100,200,pressure,,
+      GGG,opened,11.00,100,-200,collar,opened,11.00,100,-200,collar,0.00,0.00
+
+      """
+    write_file("o.csv", orders_header + order_rows)
+    expect run_with(symbol_rows, "what_if_pressure.json", "--what-if tie=pressure o.csv")
+      == CommandResult { exit_code: 1, stderr: unfitted("FFF"), stdout: what_if_header + expected }
+  })
+}
+
+test "the previous close is only the changed side's reference" with scenarios {
+  with_day(() => {
+    symbol_rows = """
+      AAA,0.01,30,34,31.995
+      BBB,0.01,29999,30001,30000
+      CCC,5,50,150,100
+
+      """
+    order_rows = """
+      AAA,buy,33,100
+      AAA,sell,31,100
+      BBB,buy,30000.50,100
+      BBB,sell,29999.50,100
+      CCC,buy,120,100
+      CCC,sell,80,100
+
+      """
+    expected = """
+      AAA,opened,32.00,100,0,reference,opened,31.99,100,0,reference,-0.01,-3.13
+      BBB,opened,30000.01,100,0,reference,opened,30000.00,100,0,reference,-0.01,0.00
+      CCC,opened,90,100,0,reference,opened,100,100,0,reference,10,1111.11
+
+      """
+    write_file("o.csv", orders_header + order_rows)
+    expect run_with(symbol_rows, "what_if_close.json", "--what-if reference=close o.csv")
+      == CommandResult { stdout: what_if_header + expected }
+  })
+}
+
+test "all four changes combine" with scenarios {
+  with_day(() => {
+    symbol_rows = """
+      AAA,0.01,9,11,10
+      BBB,0.01,9,11,10
+      CCC,0.01,9,11,10
+
+      """
+    order_rows = """
+      AAA,buy,market,300
+      AAA,sell,9.90,100
+      BBB,buy,10.50,100
+      BBB,buy,10.20,50
+      BBB,sell,9.90,100
+      BBB,sell,10.21,50
+      CCC,buy,10.50,100
+      CCC,sell,9.50,100
+
+      """
+    expected = """
+      AAA,opened,10.00,100,200,reference,opened,10.15,100,200,pressure,0.15,150.00
+      BBB,opened,10.40,100,-50,reference,opened,10.15,100,50,pressure,-0.25,-240.38
+      CCC,opened,10.30,100,0,reference,opened,10.00,100,0,reference,-0.30,-291.26
+
+      """
+    write_file("o.csv", orders_header + order_rows)
+    expect run_with(
+      symbol_rows,
+      "what_if_combined.json",
+      "--what-if reference=close,tie=pressure,search=collar,collar=1.5 o.csv",
+    ) == CommandResult { stdout: what_if_header + expected }
+  })
+}
+
+test "a bad change is quoted before any file is read" with scenarios {
+  with_day(() => {
+    expect run_command("{inputs} --what-if tie=pressure,collar=100.01 nowhere") == CommandResult {
+      exit_code: 2,
+      stderr: "uncross: --what-if: the change \"collar=100.01\" must have a percentage from 0 to 100, with up to 2 decimal places\n",
+    }
+
+    expect run_command("{inputs} --what-if= orders")
+      == CommandResult { exit_code: 2, stderr: "uncross: --what-if: the change \"\" is empty\n" }
+  })
+}
+
+test "several --what-if options count as one list" with scenarios {
+  with_day(() => {
+    combined = run_command("{inputs} --what-if collar=0.1,reference=close orders")
+    expect combined.exit_code == 0
+    expect run_command("{inputs} --what-if collar=0.1 --what-if reference=close orders") == combined
+    expect run_command("{inputs} --what-if collar=1 --what-if collar=2 orders") == CommandResult {
+      exit_code: 2,
+      stderr: "uncross: --what-if: the change \"collar=2\" repeats an earlier one\n",
+    }
+  })
+}

@@ -2,11 +2,15 @@
 import csv
 import system
 import ./auction { Outcome, uncross }
+import ./changes { Changes }
+import ./comparison { Comparison, bps_text }
 import ./day { Auction, Day }
-import ./listing { Listing }
+import ./listing { Listing, Reference }
 import ./references { References }
 
 pub data Report { csv: Text, undecided: Int }
+
+const outcome_columns: List<Text> = ["status", "price", "volume", "imbalance", "rule"]
 
 pub fn replay(day: Day, take references: References) -> Report {
   // Each symbol is decided once, whatever happens to the model.
@@ -17,7 +21,7 @@ pub fn replay(day: Day, take references: References) -> Report {
   }
 
   var rows = csv.Writer.for_programs(',', line_ending: :lf), undecided = 0
-  rows.write_row(["symbol", "status", "price", "volume", "imbalance", "rule"])
+  rows.write_row(["symbol"] + outcome_columns)
   for _, auction in day.auctions {
     outcome = decide(auction, edit references)
     if outcome is :tied { undecided += 1 }
@@ -45,13 +49,45 @@ fn decide(auction: Auction, edit references: References) -> Outcome {
   outcome = uncross(auction.listing, auction.book, none)
   if outcome is not :tied { return outcome }
 
-  reference = references.ask(auction) catch e {
-    symbol = auction.listing.terms.symbol
-    Log.line("uncross: {symbol} is undecided: {system.unquoted_line(e.message())}")
-    return :tied
+  reference = ask_or_warn(auction, edit references) else return :tied
+  uncross(auction.listing, auction.book, reference)
+}
+
+// Writes each symbol's outcome by today's rules and by the changed ones, and how its price moves.
+pub fn replay_both_ways(day: Day, changes: Changes, take references: References) -> Report {
+  var rows = csv.Writer.for_programs(',', line_ending: :lf), undecided = 0
+  new_columns = outcome_columns.map(name => "new_{name}")
+  rows.write_row(["symbol"] + outcome_columns + new_columns + ["move", "move_bps"])
+  for _, auction in day.auctions {
+    comparison = compare(auction, changes, edit references)
+    if comparison.is_undecided() { undecided += 1 }
+    rows.write_row(comparison_cells(auction.listing, comparison))
   }
 
-  uncross(auction.listing, auction.book, reference)
+  Report { csv: rows.take_text(), undecided }
+}
+
+fn compare(auction: Auction, changes: Changes, edit references: References) -> Comparison {
+  unaided = both_ways(auction, changes, none)
+  if not unaided.is_undecided() { return unaided }
+
+  reference = ask_or_warn(auction, edit references) else return unaided
+  both_ways(auction, changes, reference)
+}
+
+fn both_ways(auction: Auction, changes: Changes, reference: Reference?) -> Comparison {
+  Comparison {
+    today: uncross(auction.listing, auction.book, reference),
+    changed: changes.outcome(auction.listing, auction.book, reference),
+  }
+}
+
+fn ask_or_warn(auction: Auction, edit references: References) -> Reference? {
+  references.ask(auction) catch e {
+    symbol = auction.listing.terms.symbol
+    Log.line("uncross: {symbol} is undecided: {system.unquoted_line(e.message())}")
+    return none
+  }
 }
 
 fn cells(listing: Listing, outcome: Outcome) -> List<Text> {
@@ -71,4 +107,17 @@ fn cells(listing: Listing, outcome: Outcome) -> List<Text> {
     :outside_collar => [symbol, "unopened", "", "0", "", "collar"]
     :tied => [symbol, "undecided", "", "", "", "no_reference"]
   }
+}
+
+fn comparison_cells(listing: Listing, comparison: Comparison) -> List<Text> {
+  claim result.size == 13 and result[0] == listing.terms.symbol
+
+  var row = cells(listing, comparison.today)
+  row.extend(cells(listing, comparison.changed)[1..])
+  row.append(match comparison.move() {
+    some(move) => [listing.price_text(move.amount), bps_text(move.bps_hundredths)]
+    none => ["", ""]
+  })
+
+  row
 }

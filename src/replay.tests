@@ -1,0 +1,41 @@
+import system { FakeDisk }
+import ./auction { Rules }
+import ./fair_value { FairValue }
+import ./model_file { ModelFile }
+import ./plain { PlainOrder, buy, sell }
+
+const good: [u8] = embed "../testdata/models/good.json"
+
+with Fs, Disk, FileInfo = FakeDisk.new()
+
+// The tick is 1, the collar is from 3 to 6, and the previous close is 1.
+fn compared(orders: [PlainOrder], changes: Changes) -> Comparison {
+  Fs.files["testdata/models/good.json"] = good
+  var references = References.load(ModelFile.read("testdata/models/good.json"))
+  compare(
+    Auction { listing: plain.listed(1, 3, 6), book: plain.book_of(orders) },
+    changes,
+    edit references,
+  )
+}
+
+test "a tie on both sides gets one answer, though the model would change its mind" {
+  FairValue.reference_price.answer_next(:ok(:price(4.0)))  // A second call would get another.
+  comparison = compared([buy(1, 6), sell(1, 3)], Changes { rules: Rules { search: :collar } })
+  expect comparison.today is :opened(opening) and opening.price == 4
+  expect comparison.changed == comparison.today
+  expect FairValue.reference_price.calls.size == 1
+}
+
+test "a model that gives no reference isn't asked again for the other side" {
+  FairValue.reference_price.answer_next(:ok(:no_price))
+  expect compared([buy(1, 6), sell(1, 3)], Changes { rules: Rules { search: :collar } })
+    == Comparison { today: :tied, changed: :tied }
+  expect FairValue.reference_price.calls.size == 1
+}
+
+test "the model isn't asked about a changed tie that the close or pressure settles" {
+  changes = Changes.read("search=collar,{each("reference=close", "tie=pressure")}")
+  expect not compared([buy(3, none), sell(1, 4), sell(1, 8)], changes).is_undecided()
+  expect FairValue.reference_price never called
+}

@@ -1,0 +1,1 @@
+{"EEE": {"intercept": 0, "close": 1, "pressure": 0}}
