@@ -1,4 +1,4 @@
-// uncross --symbols FILE --model FILE [--what-if CHANGES] ORDERS...
+// uncross --symbols FILE --model FILE [--what-if CHANGES [--summary]] ORDERS...
 //
 // Replays a day's opening auctions, and prints each symbol's result as CSV.
 import cli
@@ -10,7 +10,7 @@ import ./day { Day }
 import ./fair_value { FairValue }
 import ./model_file { ModelFile }
 import ./references { References }
-import ./replay { Report, replay, replay_both_ways }
+import ./replay { Report, replay, replay_both_ways, summarize }
 
 // Replays a day's opening auctions, and prints each symbol's opening price.
 data Options {
@@ -18,8 +18,9 @@ data Options {
   model: cli.File,    // JSON with each symbol's fitted coefficients
   // also uncross with collar=P, search=collar, tie=pressure or reference=close, separated by commas
   what_if: List<Text>,
+  summary: Bool,       // with --what-if, print the day's totals in place of its rows
   orders: OrderFiles,  // CSV with symbol, side, price and quantity
-}
+} where not summary or what_if.size > 0, "--summary needs --what-if"
 
 type OrderFiles = List<cli.File> where it.size > 0
 
@@ -45,6 +46,7 @@ fn run(options: Options) -> Report {
   references = References.load(ModelFile.read(options.model.path()))
   day = Day.read(options.symbols.path(), options.orders.map(file => file.path()))
   changes = what_if else return replay(day, references)
+  if options.summary { return summarize(day, changes, references) }
   replay_both_ways(day, changes, references)
 }
 

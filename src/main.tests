@@ -407,3 +407,84 @@ test "several --what-if options count as one list" with scenarios {
     }
   })
 }
+
+const summary_header =
+  "symbols,up,down,same,gained,lost,unopened,undecided,volume_change,mean_bps,max_bps\n"
+
+test "a summary counts each symbol once, and warns and exits as the rows do" with scenarios {
+  with_day(() => {
+    symbol_rows = """
+      AAA,0.01,9,11,10
+      BBB,0.01,9,11,10
+      CCC,0.01,9.95,10.05,10
+      DDD,1,5,15,10.50
+      EEE,0.05,9,11,10.03
+      FFF,1,5,15,10.50
+      GGG,0.01,9,11,10
+      HHH,0.01,9,11,10
+      III,0.01,9,11,10
+
+      """
+    order_rows = """
+      AAA,buy,10.50,300
+      AAA,sell,10.50,200
+      AAA,sell,10.10,100
+      BBB,buy,10.50,100
+      BBB,sell,10.50,100
+      CCC,buy,10.20,700
+      CCC,sell,10.20,700
+      DDD,buy,11,100
+      DDD,sell,11,100
+      EEE,sell,market,300
+      EEE,buy,9.50,200
+      EEE,buy,10.00,100
+      FFF,buy,9,100
+      FFF,sell,11,100
+      GGG,buy,10,100
+      GGG,sell,10,100
+      HHH,buy,10.60,900
+      HHH,sell,10.40,900
+      III,buy,10,100
+      III,sell,10,100
+
+      """
+    expected = """
+      9,1,1,2,1,2,1,1,100,163.53,368.42
+
+      """
+    write_file("o.csv", orders_header + order_rows)
+    expect run_with(symbol_rows, "what_if_collar.json", "--what-if collar=2 --summary o.csv")
+      == CommandResult { exit_code: 1, stderr: unfitted("HHH"), stdout: summary_header + expected }
+  })
+}
+
+test "a summary's volume can be more than an Int holds" with scenarios {
+  with_day(() => {
+    symbol_rows = """
+      AAA,0.01,9,11,10
+      BBB,0.01,9,11,10
+
+      """
+    order_rows = """
+      AAA,buy,12,9223372036854775807
+      AAA,sell,12,9223372036854775807
+      BBB,buy,12,9223372036854775807
+      BBB,sell,12,9223372036854775807
+
+      """
+    expected = """
+      2,0,0,0,2,0,0,0,18446744073709551614,,
+
+      """
+    write_file("o.csv", orders_header + order_rows)
+    expect run_with(symbol_rows, "empty.json", "--what-if collar=100 --summary o.csv")
+      == CommandResult { stdout: summary_header + expected }
+  })
+}
+
+test "a summary needs changes" with scenarios {
+  with_day(() => {
+    expect run_command("{inputs} --summary orders")
+      == CommandResult { exit_code: 2, stderr: "uncross: --summary needs --what-if (see --help)\n" }
+  })
+}

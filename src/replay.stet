@@ -7,6 +7,7 @@ import ./comparison { Comparison, bps_text }
 import ./day { Auction, Day }
 import ./listing { Listing, Reference }
 import ./references { References }
+import ./summary { Summary }
 
 pub data Report { csv: Text, undecided: Int }
 
@@ -65,6 +66,18 @@ pub fn replay_both_ways(day: Day, changes: Changes, take references: References)
   }
 
   Report { csv: rows.take_text(), undecided }
+}
+
+// Writes one row, which adds up those that `replay_both_ways` would write.
+pub fn summarize(day: Day, changes: Changes, take references: References) -> Report {
+  var summary = Summary.new()
+  for _, auction in day.auctions { summary.add(compare(auction, changes, edit references)) }
+
+  columns = summary.columns()
+  var rows = csv.Writer.for_programs(',', line_ending: :lf)
+  rows.write_row(columns.map(((name, _)) => name))
+  rows.write_row(columns.map(((_, cell)) => cell))
+  Report { csv: rows.take_text(), undecided: summary.undecided }
 }
 
 fn compare(auction: Auction, changes: Changes, edit references: References) -> Comparison {
