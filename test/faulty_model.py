@@ -79,9 +79,9 @@ def write_day(tied):
 
 
 @contextlib.contextmanager
-def start_replay(orders="orders", program=None):
+def start_replay(orders="orders", program=None, options=()):
     """Nothing that the replay started outlives the block, even if it's frozen."""
-    command = [program or os.environ["PROGRAM"], "--symbols", "symbols", "--model", "model", orders]
+    command = [program or os.environ["PROGRAM"], "--symbols", "symbols", "--model", "model", *options, orders]
     replay = subprocess.Popen(command, stdout=subprocess.PIPE, stderr=subprocess.PIPE, bufsize=0, process_group=0)
     try:
         yield replay

@@ -1,29 +1,38 @@
 #!/usr/bin/env python3
 """Replays 5,000 symbols and a million orders with the built program, $PROGRAM.
 
-Every row is compared with the spec's steps, followed here one price at a time, in cents.
+Every row is compared with the spec's steps, followed here one price at a time, in cents. So is
+every row and summary of --what-if, with each combination of changes.
 """
+import itertools
 import json
+import math
+import multiprocessing
 import os
 import random
 import subprocess
 from collections import Counter
+from concurrent.futures import ProcessPoolExecutor
+from dataclasses import dataclass
 from fractions import Fraction
 from pathlib import Path
 
 SYMBOLS = 5000
+HIGHEST_PRICE = 10**12
 rng = random.Random(2027)
 
 
 def dollars(cents):
-    return f"{cents // 100}.{cents % 100:02}"
+    return f"{'-' * (cents < 0)}{abs(cents) // 100}.{abs(cents) % 100:02}"
 
 
-def expected_cells(low, high, orders, reference, prices):
+def replay(*options):
+    command = [os.environ["PROGRAM"], "--symbols", "symbols", "--model", "model", *options, "first", "second"]
+    return subprocess.run(command, stdout=subprocess.PIPE, text=True, check=True, timeout=120).stdout.splitlines()
+
+
+def expected_cells(low, high, size_at, reference, prices, changes=()):
     """`prices` has to reach past every limit, the collar and the reference."""
-    size_at = Counter()
-    for side, limit, quantity in orders:
-        size_at[side, limit] += quantity
 
     def figures(price):
         demand = sum(size for (side, limit), size in size_at.items() if side == "buy" and (limit or price) >= price)
@@ -31,28 +40,105 @@ def expected_cells(low, high, orders, reference, prices):
         return min(demand, supply), demand - supply
 
     table = {price: figures(price) for price in prices}
-    most = max(volume for volume, _ in table.values())
-    if most == 0:
+    if not any(volume for volume, _ in table.values()):
         return "unopened,,0,,no_cross"
 
-    by_volume = [price for price in prices if table[price][0] == most]
+    collar = [price for price in prices if low <= price <= high]
+    if not collar:
+        return "unopened,,0,,collar"
+
+    competing = collar if "search=collar" in changes else prices
+    most = max(table[price][0] for price in competing)
+    by_volume = [price for price in competing if table[price][0] == most]
     least = min(abs(table[price][1]) for price in by_volume)
     tied = [price for price in by_volume if abs(table[price][1]) == least]
-    nearest = min(tied, key=lambda price: (abs(price - reference), price))
-    collar = [price for price in prices if low <= price <= high]
-    chosen = min(max(nearest, collar[0]), collar[-1])
+    if "tie=pressure" in changes and all(table[price][1] > 0 for price in tied):
+        winner, tie_rule = max(tied), "pressure"
+    elif "tie=pressure" in changes and all(table[price][1] < 0 for price in tied):
+        winner, tie_rule = min(tied), "pressure"
+    else:
+        winner, tie_rule = min(tied, key=lambda price: (abs(price - reference), price)), "reference"
+
+    chosen = min(max(winner, collar[0]), collar[-1])
     volume, imbalance = table[chosen]
     if volume == 0:
         return "unopened,,0,,collar"
 
-    if chosen != nearest or (len(tied) > 1 and len(set(tied) & set(collar)) == 1):
+    if chosen != winner or (len(tied) > 1 and len(set(tied) & set(collar)) == 1):
         rule = "collar"
     else:
-        rule = "volume" if len(by_volume) == 1 else "imbalance" if len(tied) == 1 else "reference"
+        rule = "volume" if len(by_volume) == 1 else "imbalance" if len(tied) == 1 else tie_rule
     return f"opened,{dollars(chosen)},{volume},{imbalance},{rule}"
 
 
-symbol_rows, order_rows, model = [], [], {}
+@dataclass
+class Auction:
+    tick: int
+    low: int
+    high: int
+    previous_close: int
+    size_at: Counter
+    reference: Fraction
+    prices: range
+
+
+def changed_cells(auction, percent, changes):
+    low, high, tick = auction.low, auction.high, auction.tick
+    if percent is not None:
+        low = auction.previous_close * (1 - Fraction(percent) / 100)
+        high = min(auction.previous_close * (1 + Fraction(percent) / 100), HIGHEST_PRICE)
+
+    # Far from every limit all ticks trade alike, so those at the collar's edges stand for the rest.
+    first, last = max(math.ceil(Fraction(low, tick)), 1), high // tick
+    edges = {tick * count for count in [first - 1, first, last, last + 1] if count > 0}
+    reference = auction.previous_close if "reference=close" in changes else auction.reference
+    return expected_cells(first * tick, last * tick, auction.size_at, reference, sorted({*auction.prices, *edges}), changes)
+
+
+def rounded(ratio):
+    """Halves go away from zero."""
+    size = math.floor(abs(ratio) + Fraction(1, 2))
+    return size if ratio >= 0 else -size
+
+
+def expect_what_if(percent, changes):
+    """Returns the changed side's statuses and rules."""
+    rows = [f"{expected[0]},new_status,new_price,new_volume,new_imbalance,new_rule,move,move_bps"]
+    counts, volume_change, sizes, seen = Counter(), 0, [], set()
+    for auction, today in zip(auctions, expected[1:], strict=True):
+        changed = changed_cells(auction, percent, changes)
+        _, _, price, volume, _, _ = today.split(",")
+        new_status, new_price, new_volume, _, new_rule = changed.split(",")
+        seen.add((new_status, new_rule))
+        volume_change += int(new_volume) - int(volume)
+        if price and new_price:
+            move = Fraction(new_price) - Fraction(price)
+            bps_hundredths = rounded(move / Fraction(price) * 10_000 * 100)
+            rows.append(f"{today},{changed},{dollars(int(move * 100))},{dollars(bps_hundredths)}")
+            counts["up" if move > 0 else "down" if move < 0 else "same"] += 1
+            sizes.append(abs(bps_hundredths))
+        else:
+            rows.append(f"{today},{changed},,")
+            counts["gained" if new_price else "lost" if price else "unopened"] += 1
+
+    options = ["--what-if", ",".join(changes if percent is None else [*changes, f"collar={percent}"])]
+    for row, expected_row in zip(replay(*options), rows, strict=True):
+        assert row == expected_row, f"with {options}, expected {expected_row}, but got {row}"
+
+    summary = {
+        "symbols": SYMBOLS,
+        **{name: counts[name] for name in ["up", "down", "same", "gained", "lost", "unopened", "undecided"]},
+        "volume_change": volume_change,
+        "mean_bps": dollars(rounded(Fraction(sum(sizes), len(sizes)))),
+        "max_bps": dollars(max(sizes)),
+    }
+    expected_summary = [",".join(summary), ",".join(map(str, summary.values()))]
+    actual_summary = replay(*options, "--summary")
+    assert actual_summary == expected_summary, f"with {options}, expected {expected_summary}, but got {actual_summary}"
+    return seen
+
+
+symbol_rows, order_rows, model, auctions = [], [], {}, []
 expected = ["symbol,status,price,volume,imbalance,rule"]
 for number in range(SYMBOLS):
     symbol = f"S{number}"
@@ -72,13 +158,19 @@ for number in range(SYMBOLS):
         for _ in range(rng.choice([0, 2, 3, 4, 6, 10, 25, 1550]))
     ]
 
-    # Half of the references lie exactly between two ticks.
-    shift = Fraction(tick * rng.randint(-20, 20), 2)
-    model[symbol] = {"intercept": float(shift / 100), "close": 1, "pressure": 0}
-    symbol_rows.append(",".join([symbol, *map(dollars, [tick, low, high, close])]))
+    size_at = Counter()
+    for side, limit, quantity in orders:
+        size_at[side, limit] += quantity
+
+    # Half of the references lie exactly between two ticks, and many previous closes lie off a tick.
+    reference = close + Fraction(tick * rng.randint(-20, 20), 2)
+    previous_close = close + number // 5 % tick
+    model[symbol] = {"intercept": float((reference - previous_close) / 100), "close": 1, "pressure": 0}
+    symbol_rows.append(",".join([symbol, *map(dollars, [tick, low, high, previous_close])]))
     order_rows += [f"{symbol},{side},{dollars(limit) if limit else 'market'},{size}" for side, limit, size in orders]
     prices = range(close - 12 * tick, close + 13 * tick, tick)
-    expected.append(f"{symbol},{expected_cells(low, high, orders, close + shift, prices)}")
+    expected.append(f"{symbol},{expected_cells(low, high, size_at, reference, prices)}")
+    auctions.append(Auction(tick, low, high, previous_close, size_at, reference, prices))
 
 rng.shuffle(order_rows)
 Path("model").write_text(json.dumps(model))
@@ -86,11 +178,17 @@ Path("symbols").write_text("\n".join(["symbol,tick,collar_low,collar_high,previo
 for name, rows in [("first", order_rows[::2]), ("second", order_rows[1::2])]:
     Path(name).write_text("\n".join(["symbol,side,price,quantity", *rows]))
 
-command = [os.environ["PROGRAM"], "--symbols", "symbols", "--model", "model", "first", "second"]
-output = subprocess.run(command, stdout=subprocess.PIPE, text=True, check=True, timeout=120).stdout
-for row, expected_row in zip(output.splitlines(), expected, strict=True):
+for row, expected_row in zip(replay(), expected, strict=True):
     assert row == expected_row, f"expected {expected_row}, but got {row}"
 
 outcomes = Counter((cells[1], cells[5]) for cells in (row.split(",") for row in expected[1:]))
 assert len(outcomes) == 6, f"the day should have every kind of outcome, but has {outcomes}"
 print(len(order_rows), "orders:", dict(outcomes))
+
+OTHER_CHANGES = ["search=collar", "tie=pressure", "reference=close"]
+PERCENTS = ["0", "0.01", "100", "0.03", "2.5", "0.02", "99.99", "0.05"]
+combinations = [changes for count in range(4) for changes in itertools.combinations(OTHER_CHANGES, count)]
+cases = [(None, changes) for changes in combinations[1:]] + list(zip(PERCENTS, combinations, strict=True))
+with ProcessPoolExecutor(4, multiprocessing.get_context("fork")) as pool:
+    new_outcomes = set().union(*pool.map(expect_what_if, *zip(*cases)))
+assert len(new_outcomes) == 7, f"the changes should give every kind of outcome, but give {new_outcomes}"
