@@ -104,6 +104,12 @@ pub fn uncross(
 
   searched = if rules.search is :collar { listing.collar } else { all_prices }
   best = best_prices.find(book, searched)
+  prove searched == rivals
+  prove every price in rivals.low..=rivals.high {
+    is_best(book, rivals, price) == (best.low <= price <= best.high)
+  }
+
+  prove is_best(book, rivals, best.low) and is_best(book, rivals, best.high)
   if book.cross_at(best.low).volume == 0 {
     return if searched == all_prices { :no_cross } else { unopened(book) }
   }
@@ -117,6 +123,8 @@ pub fn uncross(
     return :opened(opening_at(listing, book, allowed.low, rule))
   }
 
+  proof pressure_shows_at_the_ends(listing, book, rules, best)
+  prove is_best(book, rivals, allowed.low) and is_best(book, rivals, allowed.low + 1)
   if rules.tie is :pressure and pressed_price(book, best) is some(winner) {
     return :opened(clamped_opening(listing, book, winner, :pressure))
   }
@@ -174,6 +182,23 @@ fn pressed_price(book: Book, tied: Span) -> Ticks? {
   if book.cross_at(tied.high).imbalance > 0 { return tied.high }
   if book.cross_at(tied.low).imbalance < 0 { return tied.low }
   none
+}
+
+proof fn pressure_shows_at_the_ends(listing: Listing, book: Book, rules: Rules, tied: Span) {
+  spec rivals = competing(listing, rules)
+
+  require rivals.low <= tied.low and tied.high <= rivals.high
+  require every price in rivals.low..=rivals.high {
+    is_best(book, rivals, price) == (tied.low <= price <= tied.high)
+  }
+
+  claim (pressing_side(listing, book, rules) is some(:buy))
+    == (rules.tie is :pressure and book.imbalance(tied.high) > 0)
+  claim (pressing_side(listing, book, rules) is some(:sell))
+    == (rules.tie is :pressure and book.imbalance(tied.low) < 0)
+
+  book.curves_are_monotonic()
+  prove is_best(book, rivals, tied.low) and is_best(book, rivals, tied.high)
 }
 
 // Opens at the price that `rule` chose from a tie, unless the collar moves it.

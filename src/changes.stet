@@ -1,6 +1,6 @@
 // The changes of rule that --what-if asks for, and a symbol's outcome under them.
 import ./auction { Outcome, Rules, uncross, unopened }
-import ./book { Book }
+import ./book { Book, Ticks }
 import ./day { BadInput }
 import ./listing { Hundredths, Listing, Percent, Reference }
 
@@ -54,8 +54,52 @@ fn Changes.add(edit self, change: Str) {
 
 // `listing` is today's. The outcome is only a tie if it needs the model's reference.
 pub fn Changes.outcome(self, listing: Listing, book: Book, from_model: Reference?) -> Outcome {
+  spec tick = listing.terms.tick.units
+
+  claim never panics
+  claim terminates
+
+  // A new price is a whole tick inside its own collar, and no other price there executes more.
+  claim if result is :opened(opening) {
+    ticks = opening.price.units / tick
+    opening.price.units == ticks * tick
+      and @allows(listing, ticks)
+      and opening.volume == book.volume(ticks)
+      and opening.imbalance == book.imbalance(ticks)
+      and opening.volume > 0
+      and every other: Ticks {
+        if @allows(listing, other) { book.volume(other) <= opening.volume }
+      }
+  }
+
+  // A symbol is unopened exactly when nothing can trade inside that collar.
+  claim (result is :no_cross) == every price: Ticks { book.volume(price) == 0 }
+  claim (result is :no_cross | :outside_collar) == every price: Ticks {
+    if @allows(listing, price) { book.volume(price) == 0 }
+  }
+
+  // It's only undecided for want of the model's reference.
+  claim if result is :tied { @reference is :model and from_model is none }
+
+  // The auction is run with the changes that were asked for, and no others.
+  spec target = if @reference is :close { listing.close_as_reference() } else { from_model }
+  claim match @collar {
+    none => result == uncross(listing, book, target, @rules)
+    some(percent) => if listing.with_collar(percent) is some(changed) {
+      result == uncross(changed, book, target, @rules)
+    }
+  }
+
   reference = if @reference is :close { listing.close_as_reference() } else { from_model }
   percent = @collar else return uncross(listing, book, reference, @rules)
   recollared = listing.with_collar(percent) else return unopened(book)
   uncross(recollared, book, reference, @rules)
+}
+
+// The tick lies inside the changed side's collar.
+spec fn Changes.allows(self, listing: Listing, ticks: Int) -> Bool {
+  match @collar {
+    some(percent) => listing.is_near_close(ticks, percent)
+    none => listing.terms.allows(ticks * listing.terms.tick.units)
+  }
 }

@@ -12,6 +12,12 @@ pub fn Comparison.is_undecided(self) -> Bool { @today is :tied or @changed is :t
 
 // Returns none unless the symbol opens both ways.
 pub fn Comparison.move(self) -> Move? {
+  claim if @today is :opened(today) and @changed is :opened(changed) {
+    result == move_between(today.price, changed.price)
+  } else {
+    result is none
+  }
+
   (:opened(today), :opened(changed)) = (@today, @changed) else return none
   move_between(today.price, changed.price)
 }
@@ -33,7 +39,7 @@ pub fn bps_text(hundredths: i128) -> Text {
 }
 
 // `rounded` is the whole number nearest the ratio, or the further from zero of two.
-pub spec fn is_rounded(rounded: Int, numerator: Int, denominator: Int) -> Bool {
+spec fn is_rounded(rounded: Int, numerator: Int, denominator: Int) -> Bool {
   twice_error = 2 * (rounded * denominator - numerator)
   if numerator >= 0 {
     -denominator < twice_error <= denominator

@@ -56,6 +56,12 @@ fn decide(auction: Auction, edit references: References) -> Outcome {
 
 // Writes each symbol's outcome by today's rules and by the changed ones, and how its price moves.
 pub fn replay_both_ways(day: Day, changes: Changes, take references: References) -> Report {
+  claim compare.calls.size == day.auctions.size
+  claim (result.undecided > 0) == any compare returned comparison { comparison.is_undecided() }
+  claim every _, auction in day.auctions {
+    any compare(asked, used, _) returned _ { identical(asked, auction) and used == changes }
+  }
+
   var rows = csv.Writer.for_programs(',', line_ending: :lf), undecided = 0
   new_columns = outcome_columns.map(name => "new_{name}")
   rows.write_row(["symbol"] + outcome_columns + new_columns + ["move", "move_bps"])
@@ -70,6 +76,12 @@ pub fn replay_both_ways(day: Day, changes: Changes, take references: References)
 
 // Writes one row, which adds up those that `replay_both_ways` would write.
 pub fn summarize(day: Day, changes: Changes, take references: References) -> Report {
+  claim compare.calls.size == day.auctions.size
+  claim (result.undecided > 0) == any compare returned comparison { comparison.is_undecided() }
+  claim every _, auction in day.auctions {
+    any compare(asked, used, _) returned _ { identical(asked, auction) and used == changes }
+  }
+
   var summary = Summary.new()
   for _, auction in day.auctions { summary.add(compare(auction, changes, edit references)) }
 
@@ -81,6 +93,27 @@ pub fn summarize(day: Day, changes: Changes, take references: References) -> Rep
 }
 
 fn compare(auction: Auction, changes: Changes, edit references: References) -> Comparison {
+  spec today_alone = uncross(auction.listing, auction.book, none)
+  spec changed_alone = changes.outcome(auction.listing, auction.book, none)
+
+  // The model is asked once if either side needs it, and otherwise never.
+  claim References.ask.calls.size
+    == if today_alone is :tied or changed_alone is :tied { 1 } else { 0 }
+  claim before References.ask(_, asked) { identical(asked, auction) }
+
+  // Both sides get the same orders and the same answer.
+  claim every References.ask returned reference {
+    result.today == uncross(auction.listing, auction.book, reference)
+      and result.changed == changes.outcome(auction.listing, auction.book, reference)
+  }
+
+  claim References.ask returned _
+    or (result.today == today_alone and result.changed == changed_alone)
+
+  // Asking for one side's sake can't touch the other, whatever the model does.
+  claim today_alone is :tied or result.today == today_alone
+  claim changed_alone is :tied or result.changed == changed_alone
+
   unaided = both_ways(auction, changes, none)
   if not unaided.is_undecided() { return unaided }
 

@@ -21,6 +21,19 @@ pub type Summary {
 pub fn Summary.new() -> Summary { Summary {} }
 
 pub fn Summary.add(edit self, comparison: Comparison) {
+  spec was = old self
+  spec today = comparison.today
+  spec changed = comparison.changed
+
+  // The symbol counts once, under its own heading.
+  claim @symbols == was.symbols + 1
+  claim @undecided == was.undecided + one_if(today is :tied or changed is :tied)
+  claim @gained == was.gained + one_if(is_unopened(today) and changed is :opened(_))
+  claim @lost == was.lost + one_if(today is :opened(_) and is_unopened(changed))
+  claim @unopened == was.unopened + one_if(is_unopened(today) and is_unopened(changed))
+  claim @up == was.up + one_if(is_rise(today, changed))
+  claim @down == was.down + one_if(is_rise(changed, today))
+
   @symbols += 1
   if comparison.is_undecided() {
     @undecided += 1
@@ -68,4 +81,14 @@ pub fn Summary.columns(self) -> List<(Text, Text)> {
     ("mean_bps", mean_bps),
     ("max_bps", max_bps),
   ]
+}
+
+spec fn one_if(is_counted: Bool) -> Int {
+  if is_counted { 1 } else { 0 }
+}
+
+spec fn is_unopened(outcome: Outcome) -> Bool { outcome is :no_cross | :outside_collar }
+
+spec fn is_rise(from: Outcome, to: Outcome) -> Bool {
+  from is :opened(first) and to is :opened(second) and second.price > first.price
 }
