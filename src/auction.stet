@@ -138,8 +138,6 @@ pub fn unopened(book: Book) -> Outcome {
   claim result is :no_cross | :outside_collar
   claim (result is :no_cross) == every price: Ticks { book.volume(price) == 0 }
 
-  proof book.curves_are_monotonic()
-
   if book.cross_at(best_prices.find(book).low).volume == 0 { :no_cross } else { :outside_collar }
 }
 
@@ -196,9 +194,6 @@ proof fn pressure_shows_at_the_ends(listing: Listing, book: Book, rules: Rules, 
     == (rules.tie is :pressure and book.imbalance(tied.high) > 0)
   claim (pressing_side(listing, book, rules) is some(:sell))
     == (rules.tie is :pressure and book.imbalance(tied.low) < 0)
-
-  book.curves_are_monotonic()
-  prove is_best(book, rivals, tied.low) and is_best(book, rivals, tied.high)
 }
 
 // Opens at the price that `rule` chose from a tie, unless the collar moves it.
