@@ -1,7 +1,7 @@
 # Notes
 
 ## Open questions
-None.
+- **Should ticks above the highest price allowed still count as tied?** Today's search runs to the 10^16th tick, and the changed side's does too. So where a market buy ties them all, `tie=pressure` opens at the collar's top by the rule `collar`, even if that top is 10,000,000,000. Only with a tick of 0.000001, which has no higher one, is the rule there `pressure`. Ending the search at 10,000,000,000 would also rename some of today's rules at that price.
 
 ## Rules that must always hold
 With `--what-if`, these hold on both sides, each with its own collar and reference.
@@ -41,6 +41,5 @@ With `--what-if`, these hold on both sides, each with its own collar and referen
 - If the helper process that starts Python is killed, the program may exit with 101.
 - `collar=P` replaces the listed collar, so it can be wider. P is read as prices are, by its value, so 1.500 and 15e-1 are both 1.5.
 - `tie=pressure` looks at all the tied prices, including any outside the collar, unless `search=collar` leaves those out.
-- Ticks above the highest price allowed are searched too, up to the 10^16th. So where a market buy ties them all, `tie=pressure` opens at the collar's top by the rule `collar`, even if that's 10,000,000,000. With a tick of 0.000001 there's no higher one, and the rule there is `pressure`.
 - Several `--what-if` options count as one list. A change is repeated if its name is, even with another value. The changes are checked before any file is read.
 - Symbols that only the changed side asks about count toward the three timeouts in a row.

@@ -24,6 +24,7 @@ The imbalance is positive if buyers are left over, and negative if sellers are.
 |-|-|-|
 | opened | volume | Only this price executes the most volume. |
 | opened | imbalance | Of those that do, only this one leaves the smallest imbalance. |
+| opened | pressure | With `tie=pressure` only. Every tied price leaves the same side over, and this is the highest for buyers or the lowest for sellers. |
 | opened | reference | It's the tied price nearest the reference, or the lower of two that are equally near. |
 | opened | collar | The collar moved the price, or left only one of the tied prices. |
 | unopened | no_cross | No orders cross. |
@@ -31,6 +32,37 @@ The imbalance is positive if buyers are left over, and negative if sellers are.
 | undecided | no_reference | There's a tie, and the model gave no reference. Standard error says why. |
 
 It exits with 0, or with 1 if a symbol is undecided, 2 if an input is bad or the model couldn't be loaded, 3 if the output couldn't be written and 101 if the program itself failed.
+
+## Changing the rules
+`--what-if CHANGES` uncrosses each symbol both by today's rules and by changed ones. CHANGES is one or more of these, separated by commas, in any order. One that's empty, unknown, repeated or out of range is bad input.
+
+| Change | Meaning |
+|-|-|
+| `collar=P` | The collar runs from exactly P percent below the previous close to P percent above it, but never past 10,000,000,000. P is from 0 to 100, with up to two decimal places. If it holds no whole tick, crossing orders leave the symbol unopened, by `collar`. |
+| `search=collar` | Only the collar's ticks compete, so nothing is clamped. |
+| `tie=pressure` | If every tied price leaves buyers over, the highest wins. If every one leaves sellers over, the lowest does. The winner is then clamped. Other ties go on to the reference. |
+| `reference=close` | The previous close, exactly as written, replaces the model's reference. |
+
+Adding `--what-if collar=10,reference=close` to the command above prints:
+
+    symbol,status,price,volume,imbalance,rule,new_status,new_price,new_volume,new_imbalance,new_rule,move,move_bps
+    ACME,opened,10.02,200,100,volume,opened,10.02,200,100,volume,0.00,0.00
+    BOLT,opened,20.02,500,0,imbalance,opened,20.02,500,0,imbalance,0.00,0.00
+    CORK,opened,30.03,400,0,reference,opened,30.00,400,0,reference,-0.03,-9.99
+    DYNE,opened,42.00,200,700,collar,opened,44.00,200,700,collar,2.00,476.19
+    ELMS,unopened,,0,,no_cross,unopened,,0,,no_cross,,
+    FERN,unopened,,0,,collar,unopened,,0,,collar,,
+
+`move` is the new price minus today's. `move_bps` is that in ten-thousandths of today's price, with halves rounded away from zero. Both are empty unless the symbol opens both ways.
+
+The model is asked once about a symbol if either side needs its reference. If it gives none, only a side that needs it is undecided, and the exit is 1.
+
+Adding `--summary` as well prints one row in place of those, with the same warnings and exit:
+
+    symbols,up,down,same,gained,lost,unopened,undecided,volume_change,mean_bps,max_bps
+    6,1,1,2,0,0,2,0,0,121.55,476.19
+
+A symbol is `undecided` if either side is. Otherwise it's `gained` if it opens only under the changes, `lost` if only today, `unopened` if neither way, and else goes by the sign of its move. `volume_change` leaves out undecided symbols. `mean_bps` and `max_bps` are of the `move_bps` values as printed, without signs and with zeros included, and are empty if there are none.
 
 ## The files
 - **Symbols** are CSV with the columns `symbol`, `tick`, `collar_low`, `collar_high` and `previous_close`.
@@ -44,14 +76,14 @@ The coefficients, the previous close and the model's price pass through floats, 
 If Python crashes, the model is reloaded from its file and the replay carries on from the same symbol. If it doesn't answer in 10 seconds, it's killed and replaced in the same way. Finding its process needs Linux's /proc. Without that, a frozen model leaves the remaining ties undecided. A crash or a freeze in the moment when Python first starts, before it loads the model, ends the run with 2 (see NOTES.md).
 
 ## What's proved
-The *best prices* are those with the most volume and then the smallest imbalance, of all ticks inside the collar or outside it. For any symbol's orders, tick, collar and reference:
+The *best prices* are those with the most volume and then the smallest imbalance, of all ticks inside the collar or outside it. With `search=collar` they're the best of the collar's ticks. For any symbol's orders, tick, collar and reference, by today's rules or changed ones:
 - The opening price lies inside the collar and sits on a whole tick, and its volume and imbalance are those of the orders at that price.
 - No other tick in the collar executes more volume, or as much with a smaller imbalance.
-- If any of the best prices lie in the collar, it's the one of those that's nearest the reference, and the lower of two that are equally near.
+- If any of the best prices lie in the collar, it's the one of those that's nearest the reference, and the lower of two that are equally near. But with `tie=pressure` it's the highest of those if all the best prices leave buyers over, and the lowest if all leave sellers over.
 - If none does, it's the collar's edge that's nearer to them. The reference then plays no part, even if other ticks in the collar have the same volume and imbalance.
 - The rule that's named for an opened symbol is the one in the table above.
 - A symbol is unopened exactly when nothing can trade at any tick in its collar, which includes every symbol with no crossing orders.
-- A symbol is only undecided if two of the best prices lie in its collar and there's no reference.
+- A symbol is only undecided if two of the best prices lie in its collar, pressure doesn't choose, and there's no reference.
 - A reference only chooses among tied prices. It can't change the volume, the size of the imbalance or whether the symbol opens.
 - Working out the price always finishes, and never panics.
 
@@ -67,8 +99,18 @@ For any replay that finishes, whatever the model does:
 - The model's file is checked to be a regular file before it's first loaded.
 - The model stops being asked once three symbols in a row have timed out, and for no other reason. That a timeout comes after 10 seconds, and is always counted, is only tested.
 
-The proofs end at each symbol's outcome, and at its name being the first cell of its row. Writing the cells as CSV is only tested.
+With `--what-if`:
+- The changed side's collar is the listed one, or with `collar=P` holds exactly the allowed prices that are whole ticks within P percent of the previous close. A new price lies in that collar, and no other tick there executes more volume.
+- With `reference=close`, the changed side's reference is exactly the previous close, and that side is never undecided.
+- Each symbol is compared once. Both sides get the same orders and the same answer from the model, and today's side is worked out as in a plain run.
+- The model is asked once about a symbol if either side needs it, and otherwise never. A side that doesn't need it has the same outcome whatever the model does.
+- A move is exactly the new price minus today's, and its basis points are rounded to the nearest hundredth, with halves away from zero.
+- Adding a symbol to the summary counts it once, under the right one of the seven headings.
+
+Reading CHANGES, adding up the summary, and its volume, mean and largest move are only tested.
+
+The proofs end at each symbol's outcomes and move, and at its name being the first cell of its row. Writing the cells as CSV is only tested.
 
 **Checked on every call:** the model's price is finite and positive. The proofs rely on that check.
 
-**Also only tested:** the command line, the rows and exit codes, and the Python model. The scripts in test/ compare a day of 5,000 symbols with a second implementation of the rules. They also make the real Python crash many times in a day, give bad prices, answer late and freeze, in its first load too, and they suspend a replay. slow/give_up.py freezes it at every call, which takes 90 seconds, so run that one by hand.
+**Also only tested:** the command line, the rows and exit codes, and the Python model. The scripts in test/ compare a day of 5,000 symbols with a second implementation of the rules, today's and with each combination of changes. They also make the real Python crash many times in a day, give bad prices, answer late and freeze, in its first load too, and they suspend a replay. slow/give_up.py freezes it at every call, which takes 90 seconds, so run that one by hand.
