@@ -1,7 +1,7 @@
 # Notes
 
 ## Open questions
-- **Should ticks above the highest price allowed still count as tied?** Today's search runs to the 10^16th tick, and the changed side's does too. So where a market buy ties them all, `tie=pressure` opens at the collar's top by the rule `collar`, even if that top is 10,000,000,000. Only with a tick of 0.000001, which has no higher one, is the rule there `pressure`. Ending the search at 10,000,000,000 would also rename some of today's rules at that price.
+- **Should `--fallback close` also settle ties after the model is lost?** The ticket uses the close whenever the model gives no reference. But after a crash or a freeze, that would open a fitted symbol at another price than on a good day, and exit with 0, which rule 6 forbids. So the close is only used when the model itself answers that it has no price, and a lost model leaves its ties undecided. To change that, rule 6 needs an exception.
 
 ## Rules that must always hold
 With `--what-if`, these hold on both sides, each with its own collar and reference.
@@ -13,25 +13,31 @@ With `--what-if`, these hold on both sides, each with its own collar and referen
 6. Losing the model halfway through doesn't restart the day, or change any symbol's result to a different price.
 7. No order file is counted twice.
 8. While its file is unchanged, one crash or freeze of the model changes no row. The one exception is the very first start of the model's process, which takes about 30 ms and comes before any of the program's code runs. A crash just then exits with 2, and so does a freeze, after five minutes. Neither prints results.
-9. A move comes only from the changes asked for. Both sides get the same orders and the same answer from the model, and while it keeps answering, today's columns are those of a plain run.
+9. A move comes only from the changes asked for. Both sides get the same orders and the same answer from the model, and while it keeps answering, today's columns are those of the same run without `--what-if`.
 10. A new price is a whole tick inside its own collar, and no other price there executes more volume.
+11. `--fallback close` changes only results that would be undecided without it.
+12. A price that the previous close settles is a whole tick inside the collar, and no other price there executes more volume.
 
 ## Other rules
 - The order files hold the orders that are live at the auction. There are no cancels or amendments, and the order of the rows doesn't matter.
 - CSV columns are found by name, and other columns are ignored.
 - Prices and ticks are above 0 and at most 10,000,000,000, with up to 6 decimal places. A collar's low bound may be 0. Quantities are whole numbers, and one side of a symbol can total up to 2^63 - 1.
 - Unless `search=collar` says otherwise, every price is searched, inside the collar or outside it, and the winner is then clamped. Take a collar of 9 to 11, a reference of 10, a market buy of 300, and sells of 100 at 9.50 and 1 at 500. Every tick from 9.50 to 11.00 trades the same, and the symbol opens at 11.00, by the rule `collar`.
+- Ticks above the highest price allowed still count as tied, up to the 10^16th tick, on both sides. So where a market buy ties them all, `tie=pressure` opens at the collar's top by the rule `collar`, even if that top is 10,000,000,000. Only with a tick of 0.000001, which has no higher one, is the rule there `pressure`.
 - Orders that cross only outside the collar leave the symbol unopened, by the rule `collar`.
-- A tie with no reference is undecided. The program doesn't guess, but finishes the day and exits with 1.
+- A tie with no reference is undecided, unless `--fallback close` settles it. The program doesn't guess, but finishes the day and exits with 1.
+- With `--fallback close`, the previous close is the reference if the model answers with an error, such as having no coefficients, or with a price that isn't finite and positive. The symbol opens by the rule `close`, or `collar` if that moves the price, and gets one warning.
+- If the model crashes or is late in all of a symbol's tries, can't be reloaded or is no longer asked, the tie is undecided even with `--fallback close`, and its warning is the usual one. That includes a symbol with no coefficients, since only the model knows which those are.
+- `--fallback` may be repeated. Every value has to be `close`, and they're checked before any file is read.
 - A collar includes its bounds. They needn't be whole ticks, but at least one whole tick has to lie between them in the symbols file. A collar from `collar=P` may hold none.
 - Bad input stops the replay before any result is printed. That includes a limit that's empty or off the tick, an order for an unlisted symbol, a symbol that's listed or fitted twice, and a malformed model file.
 - Two names of one order file, even links, are bad input, and the later name is reported. Separate files with equal contents all count, as do equal rows. Every order file has to exist before the first is read.
 - A price is printed with as many decimal places as its tick has.
-- The model is only asked when two or more tied prices lie inside the collar, so other symbols need no coefficients. With `--what-if` it's asked once if either side needs it, and a tie that pressure or the previous close settles doesn't. If it gives no reference, only a side that needs one is undecided, and the symbol gets one warning.
+- The model is only asked when two or more tied prices lie inside the collar, so other symbols need no coefficients. With `--what-if` it's asked once if either side needs it, and a tie that pressure or `reference=close` settles doesn't. If it gives no reference, only a side that needs one is undecided or falls back, and the symbol gets one warning.
 - The model's inputs and its price are floats, which is precise enough. README.md gives their limit.
 - The model works in decimals, so that a float's error doesn't decide between two ticks that are equally near.
 - A price that the model returns past the halfway point between two ticks goes to the higher, however little it's past. One above 10,000,000,000 counts as that much.
-- A formula that isn't finite and positive leaves its symbol undecided, with one warning and nothing else on standard error.
+- A formula that isn't finite and positive gives its symbol no reference, with one warning and nothing else on standard error.
 - The model has to be a regular file, since it's read again after a crash or a freeze. The symbols and orders may come through pipes.
 - The model's path has to be UTF-8, without a line break or the private characters near U+10FEFF that Stet uses to escape other bytes. Any other is bad input, though a link to it works.
 - A symbol gets three tries at a model that crashes or doesn't answer in time. A model file that has changed since the replay began isn't reloaded, so the remaining ties are undecided.
