@@ -12,7 +12,7 @@ pub type TieStep = reference | pressure
 // The defaults are today's rules.
 pub data Rules { search: Search = :everywhere, tie: TieStep = :reference }
 
-pub type Rule = volume | imbalance | pressure | reference | collar
+pub type Rule = volume | imbalance | pressure | reference | close | collar
 
 pub data Opening { price: Price, volume: Int, imbalance: Int, rule: Rule }
 
