@@ -1,4 +1,4 @@
-// uncross --symbols FILE --model FILE [--what-if CHANGES [--summary]] ORDERS...
+// uncross --symbols FILE --model FILE [--fallback close] [--what-if CHANGES [--summary]] ORDERS...
 //
 // Replays a day's opening auctions, and prints each symbol's result as CSV.
 import cli
@@ -8,6 +8,7 @@ import tasks
 import ./changes { Changes }
 import ./day { Day }
 import ./fair_value { FairValue }
+import ./fallback { Fallback }
 import ./model_file { ModelFile }
 import ./references { References }
 import ./replay { Report, replay, replay_both_ways, summarize }
@@ -16,6 +17,8 @@ import ./replay { Report, replay, replay_both_ways, summarize }
 data Options {
   symbols: cli.File,  // CSV with symbol, tick, collar_low, collar_high and previous_close
   model: cli.File,    // JSON with each symbol's fitted coefficients
+  // settle a tie by the previous close if the model has no price for it
+  fallback: List<Text>,
   // also uncross with collar=P, search=collar, tie=pressure or reference=close, separated by commas
   what_if: List<Text>,
   summary: Bool,       // with --what-if, print the day's totals in place of its rows
@@ -24,7 +27,9 @@ data Options {
 
 type OrderFiles = List<cli.File> where it.size > 0
 
-Options is cli.Cli { what_if as "--what-if CHANGES", orders as "ORDERS" }
+Options is cli.Cli {
+  fallback as "--fallback close", what_if as "--what-if CHANGES", orders as "ORDERS"
+}
 
 const some_undecided: u8 = 1
 const bad_input: u8 = 2
@@ -43,9 +48,10 @@ fn run(options: Options) -> Report {
     Changes.read(options.what_if.join(","))
   }
 
+  fallback = Fallback.read(options.fallback)
   references = References.load(ModelFile.read(options.model.path()))
   day = Day.read(options.symbols.path(), options.orders.map(file => file.path()))
-  changes = what_if else return replay(day, references)
+  changes = what_if else return replay(day, fallback, references)
   if options.summary { return summarize(day, changes, references) }
   replay_both_ways(day, changes, references)
 }

@@ -488,3 +488,124 @@ test "a summary needs changes" with scenarios {
       == CommandResult { exit_code: 2, stderr: "uncross: --summary needs --what-if (see --help)\n" }
   })
 }
+
+const no_fit = "LookupError: the model file has no coefficients for this symbol"
+
+fn fell_back(names: [Str], reason: Str = no_fit) -> Text {
+  names.map(name => "uncross: {name} falls back on its previous close: {reason}\n").join("")
+}
+
+const new_listing = "NEWCO,0.01,9,11,10.03\nAAA,0.01,9,11,10\n"
+
+const new_listing_orders =
+  "NEWCO,buy,10.05,200\nNEWCO,sell,9.95,200\nAAA,buy,10.05,200\nAAA,sell,9.95,200\n"
+
+test "a new listing falls back on its close, and a fitted symbol doesn't" with scenarios {
+  with_day(() => {
+    write_file("o.csv", orders_header + new_listing_orders)
+    expect run_with(new_listing, "above_close.json", "--fallback close o.csv") == CommandResult {
+      stdout: results_header + "NEWCO,opened,10.03,200,0,close\nAAA,opened,10.02,200,0,reference\n",
+      stderr: fell_back(["NEWCO"]),
+    }
+  })
+}
+
+test "a formula that's negative, zero or infinite falls back on the close" with scenarios {
+  with_day(() => {
+    symbol_rows = """
+      PENN,0.01,0.10,0.30,0.205
+      ZERO,0.01,0.10,0.30,0.205001
+      HUGE,0.05,9,11,10.12
+
+      """
+    order_rows = """
+      PENN,buy,0.22,100
+      PENN,sell,0.18,100
+      ZERO,buy,0.22,100
+      ZERO,sell,0.18,100
+      HUGE,buy,10.50,300
+      HUGE,sell,9.50,100
+
+      """
+    expected = """
+      PENN,opened,0.20,100,0,close
+      ZERO,opened,0.21,100,0,close
+      HUGE,opened,10.10,100,200,close
+
+      """
+    write_file("o.csv", orders_header + order_rows)
+    expect run_with(symbol_rows, "no_prices.json", "--fallback close o.csv") == CommandResult {
+      stdout: results_header + expected,
+      stderr: fell_back(["PENN", "ZERO", "HUGE"], "the model's price isn't finite and positive"),
+    }
+  })
+}
+
+test "the close only settles ties, keeps all its digits and is clamped" with scenarios {
+  with_day(() => {
+    symbol_rows = """
+      GAP,0.01,9,11,10
+      EDGE,0.01,9,11,11.30
+      SOLE,0.01,9,11,10
+      QUIET,0.01,9,11,10
+      DEAR,0.000001,9999999999.999990,10000000000,9999999999.999997
+
+      """
+    order_rows = """
+      GAP,buy,10.40,100
+      GAP,sell,10.20,100
+      EDGE,buy,11.50,100
+      EDGE,sell,10.80,100
+      SOLE,buy,10.07,100
+      SOLE,sell,10.07,100
+      QUIET,buy,9.90,100
+      QUIET,sell,10.10,100
+      DEAR,buy,9999999999.999999,5
+      DEAR,sell,9999999999.999991,5
+
+      """
+    expected = """
+      GAP,opened,10.20,100,0,close
+      EDGE,opened,11.00,100,0,collar
+      SOLE,opened,10.07,100,0,volume
+      QUIET,unopened,,0,,no_cross
+      DEAR,opened,9999999999.999997,5,0,close
+
+      """
+    write_file("o.csv", orders_header + order_rows)
+    expect run_with(symbol_rows, "empty.json", "--fallback close o.csv") == CommandResult {
+      stdout: results_header + expected,
+      stderr: fell_back(["GAP", "EDGE", "DEAR"]),
+    }
+  })
+}
+
+test "any other fallback is quoted before any file is read" with scenarios {
+  with_day(() => {
+    for value in ["midpoint", "", "off", "Close", "close,close"] {
+      refusal = CommandResult {
+        exit_code: 2,
+        stderr: "uncross: --fallback: \"{value}\" isn't close\n",
+      }
+
+      expect run_command("--symbols symbols --model nowhere --fallback={value} nowhere") == refusal
+      expect run_command("{inputs} --fallback={value} --fallback close orders") == refusal
+    }
+
+    expect run_command("{inputs} --fallback close --fallback close orders")
+      == CommandResult { stdout: results }
+  })
+}
+
+test "a fallback still needs a well-formed model" with scenarios {
+  with_day(() => {
+    write_file("o.csv", orders_header + new_listing_orders)
+    expect run_with(new_listing, "incomplete.json", "--fallback close o.csv") == CommandResult {
+      exit_code: 2,
+      stderr: "uncross: testdata/models/incomplete.json: ValueError: ACME must have exactly these coefficients: intercept, close, pressure\n",
+    }
+
+    expect run_command("--symbols symbols --fallback close o.csv")
+      == CommandResult { exit_code: 2, stderr: "uncross: --model is needed (see --help)\n" }
+  })
+}

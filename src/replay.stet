@@ -5,6 +5,7 @@ import ./auction { Outcome, uncross }
 import ./changes { Changes }
 import ./comparison { Comparison, bps_text }
 import ./day { Auction, Day }
+import ./fallback { Fallback, outcome_at_close }
 import ./listing { Listing, Reference }
 import ./references { References }
 import ./summary { Summary }
@@ -13,18 +14,18 @@ pub data Report { csv: Text, undecided: Int }
 
 const outcome_columns: List<Text> = ["status", "price", "volume", "imbalance", "rule"]
 
-pub fn replay(day: Day, take references: References) -> Report {
+pub fn replay(day: Day, fallback: Fallback, take references: References) -> Report {
   // Each symbol is decided once, whatever happens to the model.
   claim decide.calls.size == day.auctions.size
   claim (result.undecided > 0) == (decide returned :tied)
   claim every _, auction in day.auctions {
-    any decide(asked, _) returned _ { identical(asked, auction) }
+    any decide(asked, used, _) returned _ { identical(asked, auction) and used == fallback }
   }
 
   var rows = csv.Writer.for_programs(',', line_ending: :lf), undecided = 0
   rows.write_row(["symbol"] + outcome_columns)
   for _, auction in day.auctions {
-    outcome = decide(auction, edit references)
+    outcome = decide(auction, fallback, edit references)
     if outcome is :tied { undecided += 1 }
     rows.write_row(cells(auction.listing, outcome))
   }
@@ -32,26 +33,41 @@ pub fn replay(day: Day, take references: References) -> Report {
   Report { csv: rows.take_text(), undecided }
 }
 
-// The outcome is still a tie only if the model gave no reference.
-fn decide(auction: Auction, edit references: References) -> Outcome {
+// The outcome is still a tie only if the model gave no reference, and the close didn't stand in.
+fn decide(auction: Auction, fallback: Fallback, edit references: References) -> Outcome {
+  spec alone = uncross(auction.listing, auction.book, none)
+
   // The model is asked once about a tie, and never about any other symbol.
-  claim References.ask.calls.size
-    == if uncross(auction.listing, auction.book, none) is :tied { 1 } else { 0 }
+  claim References.ask.calls.size == if alone is :tied { 1 } else { 0 }
   claim before References.ask(_, asked) { identical(asked, auction) }
 
-  // The outcome is the auction's own, with the model's reference if it gave one. So a model that's
-  // lost can leave a tie undecided, but can't lead to a guess.
+  // The outcome is the auction's own, with the model's reference if it gave one.
   claim every References.ask returned reference {
     result == uncross(auction.listing, auction.book, reference)
   }
 
-  claim References.ask returned _ or result == uncross(auction.listing, auction.book, none)
+  claim alone is :tied or result == alone
+
+  // The close settles the tie just if that was asked for, and the model said that it has no price.
+  claim every References.ask failed reason {
+    if fallback is :close and reason is :refused(_) | :invalid {
+      result == outcome_at_close(auction.listing, auction.book)
+    } else {
+      result is :tied
+    }
+  }
+
+  // A model that's lost can leave a tie undecided, but can't lead to a guess.
+  claim if References.ask failed :lost | :no_answer | :given_up { result is :tied }
 
   outcome = uncross(auction.listing, auction.book, none)
   if outcome is not :tied { return outcome }
 
-  reference = ask_or_warn(auction, edit references) else return :tied
-  uncross(auction.listing, auction.book, reference)
+  match ask_or_warn(auction, fallback, edit references) {
+    :model(reference) => uncross(auction.listing, auction.book, reference)
+    :close => outcome_at_close(auction.listing, auction.book)
+    :nothing => :tied
+  }
 }
 
 // Writes each symbol's outcome by today's rules and by the changed ones, and how its price moves.
@@ -117,7 +133,7 @@ fn compare(auction: Auction, changes: Changes, edit references: References) -> C
   unaided = both_ways(auction, changes, none)
   if not unaided.is_undecided() { return unaided }
 
-  reference = ask_or_warn(auction, edit references) else return unaided
+  :model(reference) = ask_or_warn(auction, :off, edit references) else return unaided
   both_ways(auction, changes, reference)
 }
 
@@ -128,12 +144,23 @@ fn both_ways(auction: Auction, changes: Changes, reference: Reference?) -> Compa
   }
 }
 
-fn ask_or_warn(auction: Auction, edit references: References) -> Reference? {
-  references.ask(auction) catch e {
+// What settles a symbol's ties.
+type TieBreaker = model(Reference) | close | nothing
+
+fn ask_or_warn(auction: Auction, fallback: Fallback, edit references: References) -> TieBreaker {
+  reference = references.ask(auction) catch e {
     symbol = auction.listing.terms.symbol
-    Log.line("uncross: {symbol} is undecided: {system.unquoted_line(e.message())}")
-    return none
+    reason = system.unquoted_line(e.message())
+    if fallback.covers(e) {
+      Log.line("uncross: {symbol} falls back on its previous close: {reason}")
+      return :close
+    }
+
+    Log.line("uncross: {symbol} is undecided: {reason}")
+    return :nothing
   }
+
+  :model(reference)
 }
 
 fn cells(listing: Listing, outcome: Outcome) -> List<Text> {

@@ -1,0 +1,1 @@
+{"AAA": {"intercept": 0.02, "close": 1, "pressure": 0}}
