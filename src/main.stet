@@ -52,8 +52,8 @@ fn run(options: Options) -> Report {
   references = References.load(ModelFile.read(options.model.path()))
   day = Day.read(options.symbols.path(), options.orders.map(file => file.path()))
   changes = what_if else return replay(day, fallback, references)
-  if options.summary { return summarize(day, changes, references) }
-  replay_both_ways(day, changes, references)
+  if options.summary { return summarize(day, changes, fallback, references) }
+  replay_both_ways(day, changes, fallback, references)
 }
 
 // Returning would wait for Python to end, and exit with 101 if it had frozen since its last call.

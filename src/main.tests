@@ -609,3 +609,51 @@ test "a fallback still needs a well-formed model" with scenarios {
       == CommandResult { exit_code: 2, stderr: "uncross: --model is needed (see --help)\n" }
   })
 }
+
+test "the changed side of reference=close doesn't fall back" with scenarios {
+  with_day(() => {
+    expected = """
+      NEWCO,opened,10.03,200,0,close,opened,10.03,200,0,reference,0.00,0.00
+      AAA,opened,10.02,200,0,reference,opened,10.00,200,0,reference,-0.02,-19.96
+
+      """
+    write_file("o.csv", orders_header + new_listing_orders)
+    options = "--fallback close --what-if reference=close"
+    expect run_with(new_listing, "above_close.json", "{options} o.csv")
+      == CommandResult { stdout: what_if_header + expected, stderr: fell_back(["NEWCO"]) }
+  })
+}
+
+test "each side that needs the model falls back, with one warning, and counts as opened"
+    with scenarios {
+  with_day(() => {
+    symbol_rows = """
+      PUSH,0.01,9,11,10
+      EVEN,0.01,9,11,10
+      WIDE,0.01,9.50,10.50,10
+
+      """
+    order_rows = """
+      PUSH,buy,10.10,300
+      PUSH,sell,9.90,100
+      EVEN,buy,10.10,100
+      EVEN,sell,9.90,100
+      WIDE,buy,10.80,100
+      WIDE,sell,10.60,100
+
+      """
+    expected = """
+      PUSH,opened,10.00,100,200,close,opened,10.10,100,200,pressure,0.10,100.00
+      EVEN,opened,10.00,100,0,close,opened,10.00,100,0,close,0.00,0.00
+      WIDE,unopened,,0,,collar,opened,10.60,100,0,close,,
+
+      """
+    write_file("o.csv", orders_header + order_rows)
+    options = "--fallback close --what-if collar=10,tie=pressure"
+    stderr = fell_back(["PUSH", "EVEN", "WIDE"])
+    expect run_with(symbol_rows, "empty.json", "{options} o.csv")
+      == CommandResult { stdout: what_if_header + expected, stderr }
+    expect run_with(symbol_rows, "empty.json", "{options} --summary o.csv")
+      == CommandResult { stdout: summary_header + "3,1,0,1,1,0,0,0,100,50.00,100.00\n", stderr }
+  })
+}

@@ -71,18 +71,25 @@ fn decide(auction: Auction, fallback: Fallback, edit references: References) -> 
 }
 
 // Writes each symbol's outcome by today's rules and by the changed ones, and how its price moves.
-pub fn replay_both_ways(day: Day, changes: Changes, take references: References) -> Report {
+pub fn replay_both_ways(
+  day: Day,
+  changes: Changes,
+  fallback: Fallback,
+  take references: References,
+) -> Report {
   claim compare.calls.size == day.auctions.size
   claim (result.undecided > 0) == any compare returned comparison { comparison.is_undecided() }
   claim every _, auction in day.auctions {
-    any compare(asked, used, _) returned _ { identical(asked, auction) and used == changes }
+    any compare(asked, used_changes, used_fallback, _) returned _ {
+      identical(asked, auction) and used_changes == changes and used_fallback == fallback
+    }
   }
 
   var rows = csv.Writer.for_programs(',', line_ending: :lf), undecided = 0
   new_columns = outcome_columns.map(name => "new_{name}")
   rows.write_row(["symbol"] + outcome_columns + new_columns + ["move", "move_bps"])
   for _, auction in day.auctions {
-    comparison = compare(auction, changes, edit references)
+    comparison = compare(auction, changes, fallback, edit references)
     if comparison.is_undecided() { undecided += 1 }
     rows.write_row(comparison_cells(auction.listing, comparison))
   }
@@ -91,15 +98,24 @@ pub fn replay_both_ways(day: Day, changes: Changes, take references: References)
 }
 
 // Writes one row, which adds up those that `replay_both_ways` would write.
-pub fn summarize(day: Day, changes: Changes, take references: References) -> Report {
+pub fn summarize(
+  day: Day,
+  changes: Changes,
+  fallback: Fallback,
+  take references: References,
+) -> Report {
   claim compare.calls.size == day.auctions.size
   claim (result.undecided > 0) == any compare returned comparison { comparison.is_undecided() }
   claim every _, auction in day.auctions {
-    any compare(asked, used, _) returned _ { identical(asked, auction) and used == changes }
+    any compare(asked, used_changes, used_fallback, _) returned _ {
+      identical(asked, auction) and used_changes == changes and used_fallback == fallback
+    }
   }
 
   var summary = Summary.new()
-  for _, auction in day.auctions { summary.add(compare(auction, changes, edit references)) }
+  for _, auction in day.auctions {
+    summary.add(compare(auction, changes, fallback, edit references))
+  }
 
   columns = summary.columns()
   var rows = csv.Writer.for_programs(',', line_ending: :lf)
@@ -108,7 +124,12 @@ pub fn summarize(day: Day, changes: Changes, take references: References) -> Rep
   Report { csv: rows.take_text(), undecided: summary.undecided }
 }
 
-fn compare(auction: Auction, changes: Changes, edit references: References) -> Comparison {
+fn compare(
+  auction: Auction,
+  changes: Changes,
+  fallback: Fallback,
+  edit references: References,
+) -> Comparison {
   spec today_alone = uncross(auction.listing, auction.book, none)
   spec changed_alone = changes.outcome(auction.listing, auction.book, none)
 
@@ -123,8 +144,20 @@ fn compare(auction: Auction, changes: Changes, edit references: References) -> C
       and result.changed == changes.outcome(auction.listing, auction.book, reference)
   }
 
-  claim References.ask returned _
-    or (result.today == today_alone and result.changed == changed_alone)
+  // Without one, both sides fall back on the close or neither does, as in `decide`.
+  claim every References.ask failed reason {
+    if fallback is :close and reason is :refused(_) | :invalid {
+      result.today == outcome_at_close(auction.listing, auction.book)
+        and result.changed == outcome_at_close(auction.listing, auction.book, changes)
+    } else {
+      result.today == today_alone and result.changed == changed_alone
+    }
+  }
+
+  // A model that's lost can't lead to a guess on either side.
+  claim if References.ask failed :lost | :no_answer | :given_up {
+    result.today == today_alone and result.changed == changed_alone
+  }
 
   // Asking for one side's sake can't touch the other, whatever the model does.
   claim today_alone is :tied or result.today == today_alone
@@ -133,8 +166,14 @@ fn compare(auction: Auction, changes: Changes, edit references: References) -> C
   unaided = both_ways(auction, changes, none)
   if not unaided.is_undecided() { return unaided }
 
-  :model(reference) = ask_or_warn(auction, :off, edit references) else return unaided
-  both_ways(auction, changes, reference)
+  match ask_or_warn(auction, fallback, edit references) {
+    :model(reference) => both_ways(auction, changes, reference)
+    :close => Comparison {
+      today: outcome_at_close(auction.listing, auction.book),
+      changed: outcome_at_close(auction.listing, auction.book, changes),
+    }
+    :nothing => unaided
+  }
 }
 
 fn both_ways(auction: Auction, changes: Changes, reference: Reference?) -> Comparison {
