@@ -1,6 +1,6 @@
 #!/usr/bin/env python3
 """Has the real Python crash, or give bad prices, at symbols that have coefficients."""
-from faulty_model import build_with, expect_replay, expected_replay, finish, start_replay, write_day
+from faulty_model import FALLBACK, build_with, expect_replay, expected_replay, finish, start_replay, write_day
 
 KILL = "os.kill(os.getpid(), signal.SIGKILL)"
 LOST = "the model crashed or couldn't be reloaded, in each of 3 tries"
@@ -25,6 +25,17 @@ expect_replay(
     ["A", *bad_prices, "B"],
     f"if symbol in {bad_prices}: return float(symbol)",
     undecided=dict.fromkeys(bad_prices, INVALID),
+)
+
+# The close stands in for a bad price, even one that follows a crash. It never stands in for a model
+# that's lost, even just after a bad price, since BAD would open at 10.03 on a good day.
+expect_replay(
+    ["A", "B", "nan", "BAD", "-1", "C", "D"],
+    f"if call_number == 3 or symbol == 'BAD': {KILL}\nif symbol in {bad_prices}: return float(symbol)",
+    options=FALLBACK,
+    at_close={"nan": INVALID, "-1": INVALID},
+    undecided={"BAD": LOST},
+    crashes=5,
 )
 
 # With --what-if, a tie on both sides still takes one call, and one symbol's tries and warning.

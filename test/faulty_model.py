@@ -37,6 +37,7 @@ Model.load = staticmethod(faulty_load)
 """
 
 SOLE = "SOLE,opened,10.00,5,0,volume"
+FALLBACK = ["--fallback", "close"]
 
 
 @dataclass
@@ -111,28 +112,29 @@ def finish(replay, seconds):
     )
 
 
-def expected_replay(tied, undecided, crashes):
-    """`undecided` gives the reason for each symbol that's lost. All others open as on a good day."""
-    return Replay(
-        exit_code=1 if undecided else 0,
-        rows=[
-            f"{symbol},undecided,,,,no_reference" if symbol in undecided else f"{symbol},opened,10.{n:02},100,0,reference"
-            for n, symbol in enumerate(tied)
-        ]
-        + [SOLE],
-        warnings=[f"uncross: {symbol} is undecided: {reason}" for symbol, reason in undecided.items()],
-        crashes=crashes,
-    )
+def expected_replay(tied, undecided, crashes, at_close={}):
+    """`undecided` and `at_close` give the reason for each such symbol. All others open as on a good day."""
+    rows, warnings = [], []
+    for n, symbol in enumerate(tied):
+        if symbol in undecided:
+            rows.append(f"{symbol},undecided,,,,no_reference")
+            warnings.append(f"uncross: {symbol} is undecided: {undecided[symbol]}")
+        elif symbol in at_close:
+            rows.append(f"{symbol},opened,10.00,100,0,close")
+            warnings.append(f"uncross: {symbol} falls back on its previous close: {at_close[symbol]}")
+        else:
+            rows.append(f"{symbol},opened,10.{n:02},100,0,reference")
+    return Replay(exit_code=1 if undecided else 0, rows=rows + [SOLE], warnings=warnings, crashes=crashes)
 
 
-def expect_replay(tied, fault, undecided={}, crashes=0, seconds=60):
+def expect_replay(tied, fault, undecided={}, crashes=0, seconds=60, options=(), at_close={}):
     """The day has the symbols in `tied`, and then one that needs no model.
 
     `fault` is Python that can read `symbol`, and `call_number`, which is 1 again in each new process.
     """
     write_day(tied)
-    with start_replay(program=build_with(fault)) as replay:
-        actual, expected = finish(replay, seconds), expected_replay(tied, undecided, crashes)
+    with start_replay(program=build_with(fault), options=options) as replay:
+        actual, expected = finish(replay, seconds), expected_replay(tied, undecided, crashes, at_close)
     assert actual == expected, f"with the fault {fault!r}\nexpected {expected}\nbut got {actual}"
 
 

@@ -5,7 +5,7 @@ import signal
 import time
 from pathlib import Path
 
-from faulty_model import build_with, expect_replay, expected_replay, finish
+from faulty_model import FALLBACK, build_with, expect_replay, expected_replay, finish
 from faulty_model import model_process, side_by_side, start_replay, write_day
 
 TIED = ["A", "B", "C", "D"]
@@ -45,9 +45,10 @@ def between_calls(tied, crashes):
         assert finish(replay, 60) == expected_replay(tied, {}, crashes)
 
 
-def at_every_try():
-    """The symbol gets three tries, and costs no other symbol its price."""
-    expect_replay(TIED, f"if symbol == 'C': {STOP}", undecided={"C": "the model didn't answer in time"}, crashes=3)
+def at_every_try(options):
+    """The symbol gets three tries, doesn't fall back on its close, and costs no other symbol its price."""
+    undecided = {"C": "the model didn't answer in time"}
+    expect_replay(TIED, f"if symbol == 'C': {STOP}", undecided, crashes=3, options=options)
 
 
 def beside_other_processes():
@@ -65,6 +66,7 @@ side_by_side(
     (after_the_last_call,),
     (between_calls, TIED, 1),
     (between_calls, [], 0),
-    (at_every_try,),
+    (at_every_try, []),
+    (at_every_try, FALLBACK),
     (beside_other_processes,),
 )
