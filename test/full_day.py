@@ -2,7 +2,8 @@
 """Replays 5,000 symbols and a million orders with the built program, $PROGRAM.
 
 Every row is compared with the spec's steps, followed here one price at a time, in cents. So is
-every row and summary of --what-if, with each combination of changes.
+every row and summary of --what-if, with each combination of changes. Then the same day is replayed
+with --fallback close, and a model that has no price for two symbols in three.
 """
 import itertools
 import json
@@ -15,10 +16,12 @@ from collections import Counter
 from concurrent.futures import ProcessPoolExecutor
 from dataclasses import dataclass
 from fractions import Fraction
+from functools import partial
 from pathlib import Path
 
 SYMBOLS = 5000
 HIGHEST_PRICE = 10**12
+HEADER = "symbol,status,price,volume,imbalance,rule"
 rng = random.Random(2027)
 
 
@@ -26,12 +29,16 @@ def dollars(cents):
     return f"{'-' * (cents < 0)}{abs(cents) // 100}.{abs(cents) % 100:02}"
 
 
-def replay(*options):
-    command = [os.environ["PROGRAM"], "--symbols", "symbols", "--model", "model", *options, "first", "second"]
-    return subprocess.run(command, stdout=subprocess.PIPE, text=True, check=True, timeout=120).stdout.splitlines()
+def replay(day, *options, warnings):
+    command = [os.environ["PROGRAM"], "--symbols", "symbols", *day.options, *options, "first", "second"]
+    run = subprocess.run(command, capture_output=True, text=True, timeout=120)
+    assert run.returncode == 0, f"{command} exited with {run.returncode}: {run.stderr}"
+    for warning, expected_warning in itertools.zip_longest(run.stderr.splitlines(), warnings):
+        assert warning == expected_warning, f"with {command}, expected {expected_warning}, but got {warning}"
+    return run.stdout.splitlines()
 
 
-def expected_cells(low, high, size_at, reference, prices, changes=()):
+def expected_cells(low, high, size_at, reference, reference_rule, prices, changes):
     """`prices` has to reach past every limit, the collar and the reference."""
 
     def figures(price):
@@ -57,7 +64,7 @@ def expected_cells(low, high, size_at, reference, prices, changes=()):
     elif "tie=pressure" in changes and all(table[price][1] < 0 for price in tied):
         winner, tie_rule = min(tied), "pressure"
     else:
-        winner, tie_rule = min(tied, key=lambda price: (abs(price - reference), price)), "reference"
+        winner, tie_rule = min(tied, key=lambda price: (abs(price - reference), price)), reference_rule
 
     chosen = min(max(winner, collar[0]), collar[-1])
     volume, imbalance = table[chosen]
@@ -73,6 +80,7 @@ def expected_cells(low, high, size_at, reference, prices, changes=()):
 
 @dataclass
 class Auction:
+    symbol: str
     tick: int
     low: int
     high: int
@@ -82,7 +90,14 @@ class Auction:
     prices: range
 
 
-def changed_cells(auction, percent, changes):
+@dataclass
+class Day:
+    options: list[str]
+    unpriced: dict[str, str]  # Why the model has no price for each of these symbols.
+
+
+def side_cells(day, auction, percent=None, changes=()):
+    """Returns one side's cells, and whether it fell back on the close."""
     low, high, tick = auction.low, auction.high, auction.tick
     if percent is not None:
         low = auction.previous_close * (1 - Fraction(percent) / 100)
@@ -91,8 +106,21 @@ def changed_cells(auction, percent, changes):
     # Far from every limit all ticks trade alike, so those at the collar's edges stand for the rest.
     first, last = max(math.ceil(Fraction(low, tick)), 1), high // tick
     edges = {tick * count for count in [first - 1, first, last, last + 1] if count > 0}
-    reference = auction.previous_close if "reference=close" in changes else auction.reference
-    return expected_cells(first * tick, last * tick, auction.size_at, reference, sorted({*auction.prices, *edges}), changes)
+    prices = sorted({*auction.prices, *edges})
+
+    def cells(reference, rule):
+        return expected_cells(first * tick, last * tick, auction.size_at, reference, rule, prices, changes)
+
+    if "reference=close" in changes:
+        return cells(auction.previous_close, "reference"), False
+    if auction.symbol not in day.unpriced:
+        return cells(auction.reference, "reference"), False
+    needs_reference = cells(prices[0], "close") != cells(prices[-1], "close")
+    return cells(auction.previous_close, "close"), needs_reference
+
+
+def fallback_warning(day, auction):
+    return f"uncross: {auction.symbol} falls back on its previous close: {day.unpriced[auction.symbol]}"
 
 
 def rounded(ratio):
@@ -101,12 +129,24 @@ def rounded(ratio):
     return size if ratio >= 0 else -size
 
 
-def expect_what_if(percent, changes):
+def expect_plain(day):
+    """Returns each symbol's row, and whether it fell back on the close."""
+    sides = [side_cells(day, auction) for auction in auctions]
+    rows = [f"{auction.symbol},{cells}" for auction, (cells, _) in zip(auctions, sides)]
+    warnings = [fallback_warning(day, auction) for auction, (_, fell_back) in zip(auctions, sides) if fell_back]
+    for row, expected_row in zip(replay(day, warnings=warnings), [HEADER, *rows], strict=True):
+        assert row == expected_row, f"with {day.options}, expected {expected_row}, but got {row}"
+    return [(row, fell_back) for row, (_, fell_back) in zip(rows, sides)]
+
+
+def expect_what_if(day, plain_rows, percent, changes):
     """Returns the changed side's statuses and rules."""
-    rows = [f"{expected[0]},new_status,new_price,new_volume,new_imbalance,new_rule,move,move_bps"]
-    counts, volume_change, sizes, seen = Counter(), 0, [], set()
-    for auction, today in zip(auctions, expected[1:], strict=True):
-        changed = changed_cells(auction, percent, changes)
+    rows = [f"{HEADER},new_status,new_price,new_volume,new_imbalance,new_rule,move,move_bps"]
+    counts, volume_change, sizes, seen, warnings = Counter(), 0, [], set(), []
+    for auction, (today, today_fell_back) in zip(auctions, plain_rows, strict=True):
+        changed, changed_fell_back = side_cells(day, auction, percent, changes)
+        if today_fell_back or changed_fell_back:
+            warnings.append(fallback_warning(day, auction))
         _, _, price, volume, _, _ = today.split(",")
         new_status, new_price, new_volume, _, new_rule = changed.split(",")
         seen.add((new_status, new_rule))
@@ -122,7 +162,7 @@ def expect_what_if(percent, changes):
             counts["gained" if new_price else "lost" if price else "unopened"] += 1
 
     options = ["--what-if", ",".join(changes if percent is None else [*changes, f"collar={percent}"])]
-    for row, expected_row in zip(replay(*options), rows, strict=True):
+    for row, expected_row in zip(replay(day, *options, warnings=warnings), rows, strict=True):
         assert row == expected_row, f"with {options}, expected {expected_row}, but got {row}"
 
     summary = {
@@ -133,13 +173,12 @@ def expect_what_if(percent, changes):
         "max_bps": dollars(max(sizes)),
     }
     expected_summary = [",".join(summary), ",".join(map(str, summary.values()))]
-    actual_summary = replay(*options, "--summary")
+    actual_summary = replay(day, *options, "--summary", warnings=warnings)
     assert actual_summary == expected_summary, f"with {options}, expected {expected_summary}, but got {actual_summary}"
     return seen
 
 
 symbol_rows, order_rows, model, auctions = [], [], {}, []
-expected = ["symbol,status,price,volume,imbalance,rule"]
 for number in range(SYMBOLS):
     symbol = f"S{number}"
     tick = rng.choice([1, 5, 25])
@@ -169,8 +208,7 @@ for number in range(SYMBOLS):
     symbol_rows.append(",".join([symbol, *map(dollars, [tick, low, high, previous_close])]))
     order_rows += [f"{symbol},{side},{dollars(limit) if limit else 'market'},{size}" for side, limit, size in orders]
     prices = range(close - 12 * tick, close + 13 * tick, tick)
-    expected.append(f"{symbol},{expected_cells(low, high, size_at, reference, prices)}")
-    auctions.append(Auction(tick, low, high, previous_close, size_at, reference, prices))
+    auctions.append(Auction(symbol, tick, low, high, previous_close, size_at, reference, prices))
 
 rng.shuffle(order_rows)
 Path("model").write_text(json.dumps(model))
@@ -178,17 +216,31 @@ Path("symbols").write_text("\n".join(["symbol,tick,collar_low,collar_high,previo
 for name, rows in [("first", order_rows[::2]), ("second", order_rows[1::2])]:
     Path(name).write_text("\n".join(["symbol,side,price,quantity", *rows]))
 
-for row, expected_row in zip(replay(), expected, strict=True):
-    assert row == expected_row, f"expected {expected_row}, but got {row}"
-
-outcomes = Counter((cells[1], cells[5]) for cells in (row.split(",") for row in expected[1:]))
-assert len(outcomes) == 6, f"the day should have every kind of outcome, but has {outcomes}"
-print(len(order_rows), "orders:", dict(outcomes))
+names = list(model)
+fitted, unfitted, negative = names[::3], names[1::3], names[2::3]
+patchy = {symbol: model[symbol] for symbol in fitted} | dict.fromkeys(negative, {"intercept": 0, "close": -1, "pressure": 0})
+Path("patchy").write_text(json.dumps(patchy))
+unpriced = {
+    **dict.fromkeys(unfitted, "LookupError: the model file has no coefficients for this symbol"),
+    **dict.fromkeys(negative, "the model's price isn't finite and positive"),
+}
 
 OTHER_CHANGES = ["search=collar", "tie=pressure", "reference=close"]
 PERCENTS = ["0", "0.01", "100", "0.03", "2.5", "0.02", "99.99", "0.05"]
 combinations = [changes for count in range(4) for changes in itertools.combinations(OTHER_CHANGES, count)]
 cases = [(None, changes) for changes in combinations[1:]] + list(zip(PERCENTS, combinations, strict=True))
-with ProcessPoolExecutor(4, multiprocessing.get_context("fork")) as pool:
-    new_outcomes = set().union(*pool.map(expect_what_if, *zip(*cases)))
-assert len(new_outcomes) == 7, f"the changes should give every kind of outcome, but give {new_outcomes}"
+
+
+def expect_day(day, outcome_count):
+    plain_rows = expect_plain(day)
+    outcomes = Counter((cells[1], cells[5]) for cells in (row.split(",") for row, _ in plain_rows))
+    assert len(outcomes) == outcome_count, f"the day should have every kind of outcome, but has {outcomes}"
+    print(len(order_rows), "orders:", dict(outcomes))
+
+    with ProcessPoolExecutor(4, multiprocessing.get_context("fork")) as pool:
+        new_outcomes = set().union(*pool.map(partial(expect_what_if, day, plain_rows), *zip(*cases)))
+    assert new_outcomes == {*outcomes, ("opened", "pressure")}, f"the changes should give every kind of outcome, but give {new_outcomes}"
+
+
+expect_day(Day(["--model", "model"], {}), outcome_count=6)
+expect_day(Day(["--model", "patchy", "--fallback", "close"], unpriced), outcome_count=7)
