@@ -97,7 +97,7 @@ pub fn Changes.outcome(self, listing: Listing, book: Book, from_model: Reference
 }
 
 // The tick lies inside the changed side's collar.
-spec fn Changes.allows(self, listing: Listing, ticks: Int) -> Bool {
+pub spec fn Changes.allows(self, listing: Listing, ticks: Int) -> Bool {
   match @collar {
     some(percent) => listing.is_near_close(ticks, percent)
     none => listing.terms.allows(ticks * listing.terms.tick.units)
