@@ -26,12 +26,22 @@ The imbalance is positive if buyers are left over, and negative if sellers are.
 | opened | imbalance | Of those that do, only this one leaves the smallest imbalance. |
 | opened | pressure | With `tie=pressure` only. Every tied price leaves the same side over, and this is the highest for buyers or the lowest for sellers. |
 | opened | reference | It's the tied price nearest the reference, or the lower of two that are equally near. |
+| opened | close | With `--fallback close` only. The model had no price, and this is the tied price nearest the previous close, or the lower of two. |
 | opened | collar | The collar moved the price, or left only one of the tied prices. |
 | unopened | no_cross | No orders cross. |
 | unopened | collar | Orders cross, but nothing trades inside the collar. |
 | undecided | no_reference | There's a tie, and the model gave no reference. Standard error says why. |
 
 It exits with 0, or with 1 if a symbol is undecided, 2 if an input is bad or the model couldn't be loaded, 3 if the output couldn't be written and 101 if the program itself failed.
+
+## Falling back on the previous close
+A new listing has no coefficients yet, and a penny stock's formula can come out negative. With `--fallback close`, if a tie needs the model's reference and the model has no price, the previous close, exactly as written, takes its place. The winner is clamped as usual. The symbol is opened, so it doesn't make the exit 1, but it still gets one warning:
+
+    uncross: NEWCO falls back on its previous close: LookupError: the model file has no coefficients for this symbol
+
+**A model that's lost isn't replaced by the close.** If it crashes or freezes in all of a symbol's tries, can't be reloaded or has been given up on, the tie is still undecided, since the model might have chosen another price (see NOTES.md).
+
+Any other value than `close` is bad input. The model file is still required, and has to be well formed.
 
 ## Changing the rules
 `--what-if CHANGES` uncrosses each symbol both by today's rules and by changed ones. CHANGES is one or more of these, separated by commas, in any order. One that's empty, unknown, repeated or out of range is bad input.
@@ -55,7 +65,7 @@ Adding `--what-if collar=10,reference=close` to the command above prints:
 
 `move` is the new price minus today's. `move_bps` is that in ten-thousandths of today's price, with halves rounded away from zero. Both are empty unless the symbol opens both ways.
 
-The model is asked once about a symbol if either side needs its reference. If it gives none, only a side that needs it is undecided, and the exit is 1.
+The model is asked once about a symbol if either side needs its reference. If it gives none, only a side that needs it is undecided, and the exit is 1. With `--fallback close`, each side that needs it falls back as above, with one warning for both, and counts as opened. The changed side of `reference=close` doesn't need the model, so its rule stays `reference`.
 
 Adding `--summary` as well prints one row in place of those, with the same warnings and exit:
 
@@ -81,7 +91,7 @@ The *best prices* are those with the most volume and then the smallest imbalance
 - No other tick in the collar executes more volume, or as much with a smaller imbalance.
 - If any of the best prices lie in the collar, it's the one of those that's nearest the reference, and the lower of two that are equally near. But with `tie=pressure` it's the highest of those if all the best prices leave buyers over, and the lowest if all leave sellers over.
 - If none does, it's the collar's edge that's nearer to them. The reference then plays no part, even if other ticks in the collar have the same volume and imbalance.
-- The rule that's named for an opened symbol is the one in the table above.
+- The rule that's named for an opened symbol is the one in the table above. `close` is covered below.
 - A symbol is unopened exactly when nothing can trade at any tick in its collar, which includes every symbol with no crossing orders.
 - A symbol is only undecided if two of the best prices lie in its collar, pressure doesn't choose, and there's no reference.
 - A reference only chooses among tied prices. It can't change the volume, the size of the imbalance or whether the symbol opens.
@@ -91,7 +101,7 @@ For any replay that finishes, whatever the model does:
 - An order that's accepted counts in its own symbol's book, at just the prices that its limit allows. Splitting the files into rows, and accepting every valid row, are only tested.
 - Two order files are taken for the same one exactly when their device and inode match. Looking those up, and then refusing the later name, are only tested.
 - Each symbol is decided once, by the rules above. The model is only asked about a tie, and is told that symbol's previous close, as a float, and total quantities.
-- A reference is always made from a finite, positive price that the model gave for that symbol. Without one, the tie is left undecided. That rounding the price to a reference keeps the same tick nearest is only tested.
+- The model's reference is always made from a finite, positive price that it gave for that symbol. Without one, the tie is left undecided, unless `--fallback close` settles it. That rounding the price to a reference keeps the same tick nearest is only tested.
 - A price that the model gives in time is always used, unless the call panics. The model is only reported as refusing, giving a bad price, crashing or being late after a call or a reload that failed.
 - The model gets at most three tries at a symbol, and all three before it's reported as crashed or late. Telling a crash from a bad price, surviving the crash and reloading the model are only tested.
 - During the ties, Python is only killed after a try that got no answer in time, and always after one. Finding its process, and sparing all others, are only tested.
@@ -109,8 +119,16 @@ With `--what-if`:
 
 Reading CHANGES, adding up the summary, and its volume, mean and largest move are only tested.
 
+With `--fallback close`, in a plain run and on each side of `--what-if`:
+- Only a result that would be undecided without it changes.
+- It does change if the model is reported as refusing or giving a bad price. It's then the result that a reference of exactly the previous close gives, with the rule `close` in place of `reference`.
+- That price is a whole tick inside that side's collar, and no other tick there executes more volume.
+- If the model is reported as crashed, late or given up on, the tie stays undecided. Telling a crash from a bad price is only tested.
+
+Reading the option, and the warning, are only tested.
+
 The proofs end at each symbol's outcomes and move, and at its name being the first cell of its row. Writing the cells as CSV is only tested.
 
 **Checked on every call:** the model's price is finite and positive. The proofs rely on that check.
 
-**Also only tested:** the command line, the rows and exit codes, and the Python model. The scripts in test/ compare a day of 5,000 symbols with a second implementation of the rules, today's and with each combination of changes. They also make the real Python crash many times in a day, give bad prices, answer late and freeze, in its first load too, and they suspend a replay. slow/give_up.py freezes it at every call, which takes 90 seconds, so run that one by hand.
+**Also only tested:** the command line, the rows and exit codes, and the Python model. The scripts in test/ compare a day of 5,000 symbols with a second implementation of the rules, today's and with each combination of changes, with and without `--fallback close`. They also make the real Python crash many times in a day, give bad prices, answer late and freeze, in its first load too, and they suspend a replay. slow/give_up.py freezes it at every call, which takes 90 seconds, so run that one by hand.
