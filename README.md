@@ -89,25 +89,29 @@ If Python crashes, the model is reloaded from its file and the replay carries on
 The *best prices* are those with the most volume and then the smallest imbalance, of all ticks inside the collar or outside it. With `search=collar` they're the best of the collar's ticks. For any symbol's orders, tick, collar and reference, by today's rules or changed ones:
 - The opening price lies inside the collar and sits on a whole tick, and its volume and imbalance are those of the orders at that price.
 - No other tick in the collar executes more volume, or as much with a smaller imbalance.
-- If any of the best prices lie in the collar, it's the one of those that's nearest the reference, and the lower of two that are equally near. But with `tie=pressure` it's the highest of those if all the best prices leave buyers over, and the lowest if all leave sellers over.
-- If none does, it's the collar's edge that's nearer to them. The reference then plays no part, even if other ticks in the collar have the same volume and imbalance.
+- Of the best prices in the collar, the one nearest the reference wins, or the lower of two that are equally near. But with `tie=pressure` the highest of them wins if all the best prices leave buyers over, and the lowest if all leave sellers over.
+- If none of the best prices lies in the collar, the opening price is the collar's edge that's nearer to them. The reference then plays no part, even if other ticks in the collar have the same volume and imbalance.
 - The rule that's named for an opened symbol is the one in the table above. `close` is covered below.
 - A symbol is unopened exactly when nothing can trade at any tick in its collar, which includes every symbol with no crossing orders.
 - A symbol is only undecided if two of the best prices lie in its collar, pressure doesn't choose, and there's no reference.
 - A reference only chooses among tied prices. It can't change the volume, the size of the imbalance or whether the symbol opens.
 - Working out the price always finishes, and never panics.
 
-For any replay that finishes, whatever the model does:
-- An order that's accepted counts in its own symbol's book, at just the prices that its limit allows. Splitting the files into rows, and accepting every valid row, are only tested.
+For any replay that finishes:
+- Adding an order counts it in its own symbol's book, at just the prices that its limit allows.
 - Two order files are taken for the same one exactly when their device and inode match. Looking those up, and then refusing the later name, are only tested.
-- Each symbol is decided once, by the rules above. The model is only asked about a tie, and is told that symbol's previous close, as a float, and total quantities.
-- The model's reference is always made from a finite, positive price that it gave for that symbol. Without one, the tie is left undecided, unless `--fallback close` settles it. That rounding the price to a reference keeps the same tick nearest is only tested.
-- A price that the model gives in time is always used, unless the call panics. The model is only reported as refusing, giving a bad price, crashing or being late after a call or a reload that failed.
-- The model gets at most three tries at a symbol, and all three before it's reported as crashed or late. Telling a crash from a bad price, surviving the crash and reloading the model are only tested.
-- During the ties, Python is only killed after a try that got no answer in time, and always after one. Finding its process, and sparing all others, are only tested.
-- The first load gets at most three tries, and all three unless the model is refused, which ends them. Surviving a crash or a freeze there is only tested.
-- The model's file is checked to be a regular file before it's first loaded.
-- The model stops being asked once three symbols in a row have timed out, and for no other reason. That a timeout comes after 10 seconds, and is always counted, is only tested.
+- Each symbol is decided once, by the rules above.
+
+In such a replay, whatever the model does:
+- It's only asked about a tie, and is told that symbol's previous close, as a float, and total quantities.
+- Its reference is always made from a finite, positive price that it gave for that symbol. Without one, the tie is left undecided, unless `--fallback close` settles it. That rounding the price to a reference keeps the same tick nearest is only tested.
+- A price that it gives in time is always used, unless the call panics.
+- It's only reported as failing if a call to it, or a reload, did fail.
+- It gets at most three tries at a symbol, and all three before it's reported as crashed or late.
+- During the ties, a try that's counted as late kills Python, and no other try does.
+- It's no longer asked once the count of timeouts in a row reaches three, and for no other reason. That the count starts at zero is only tested.
+- Its first load gets at most three tries, and only gets fewer if it loads or is refused.
+- Its file is checked to be a regular file before it's first loaded.
 
 With `--what-if`:
 - The changed side's collar is the listed one, or with `collar=P` holds exactly the allowed prices that are whole ticks within P percent of the previous close. A new price lies in that collar, and no other tick there executes more volume.
@@ -121,14 +125,17 @@ Reading CHANGES, adding up the summary, and its volume, mean and largest move ar
 
 With `--fallback close`, in a plain run and on each side of `--what-if`:
 - Only a result that would be undecided without it changes.
-- It does change if the model is reported as refusing or giving a bad price. It's then the result that a reference of exactly the previous close gives, with the rule `close` in place of `reference`.
+- If the model is reported as giving an error or a bad price, the tie is settled with exactly the previous close as its reference. The rule is then `close` in place of `reference`.
 - That price is a whole tick inside that side's collar, and no other tick there executes more volume.
-- If the model is reported as crashed, late or given up on, the tie stays undecided. Telling a crash from a bad price is only tested.
-
-Reading the option, and the warning, are only tested.
-
-The proofs end at each symbol's outcomes and move, and at its name being the first cell of its row. Writing the cells as CSV is only tested.
+- If the model is reported as crashed, late or given up on, the tie stays undecided.
 
 **Checked on every call:** the model's price is finite and positive. The proofs rely on that check.
 
-**Also only tested:** the command line, the rows and exit codes, and the Python model. The scripts in test/ compare a day of 5,000 symbols with a second implementation of the rules, today's and with each combination of changes, with and without `--fallback close`. They also make the real Python crash many times in a day, give bad prices, answer late and freeze, in its first load too, and they suspend a replay. slow/give_up.py freezes it at every call, which takes 90 seconds, so run that one by hand.
+**Only tested,** though the rules above depend on it:
+- **Reading the input.** That covers the command line, the symbols file, and adding each valid order exactly once. It also covers choosing today's rules when no change is asked for.
+- **Noticing what went wrong with the model.** That covers telling a crash from a bad price, and counting a try as late after 10 seconds, even in a reload. So it isn't proved that a frozen Python is always killed, or that a crash never leads to the previous close.
+- **Recovering.** That covers surviving a crash or a freeze, killing Python and no other process, and reloading the same model. REVIEWS.md has a case where the reload fails.
+- **The Python model** and its formula.
+- **Writing the output.** The proofs end at each symbol's results and move. They don't cover the figures as printed, the warnings or the exit code.
+
+The scripts in test/ compare a day of 5,000 symbols with a second implementation of the rules, today's and with each combination of changes, with and without `--fallback close`. They also make the real Python crash many times in a day, give bad prices, answer late and freeze, in its first load too, and they suspend a replay. slow/give_up.py freezes it at every call, which takes 90 seconds, so run that one by hand.
