@@ -1,6 +1,8 @@
 #!/usr/bin/env python3
 """Changes the order files while a named pipe holds up the built program, $PROGRAM."""
 import os
+import random
+from dataclasses import dataclass
 from pathlib import Path
 
 from faulty_model import Replay, finish, in_own_folder, start_replay
@@ -8,12 +10,12 @@ from faulty_model import Replay, finish, in_own_folder, start_replay
 HEADER = "symbol,side,price,quantity\n"
 
 
-def replay_while(change):
-    """The orders are o.csv, which has been read when the change comes, the pipe, and o.1.csv."""
+def replay_while(change, first=["o.csv"]):
+    """The order files are `first`, which have been read when the change comes, the pipe, and o.1.csv."""
     Path("symbols").write_text("symbol,tick,collar_low,collar_high,previous_close\nA,0.01,9,11,10\n")
     Path("model").write_text('{"A": {"intercept": 0.03, "close": 1, "pressure": 0}}')
     os.mkfifo("pipe")
-    with start_replay("o.1.csv", options=["o.csv", "pipe"]) as replay:
+    with start_replay("o.1.csv", options=[*first, "pipe"]) as replay:
         with open("pipe", "w") as pipe:
             change()
             pipe.write(HEADER)
@@ -46,3 +48,84 @@ def expect_day(change, expected):
 
 in_own_folder((expect_day, lambda: None, opened("10.08,100,0,reference")))
 in_own_folder((expect_day, rotate, REPLACED))
+
+
+NAMES = ["o.csv", "o.1.csv", "spare.csv"]
+
+
+@dataclass(eq=False)
+class File:
+    sells: list[int]  # Each row has a bit of its own, so the volume shows which were counted.
+
+    def text(self):
+        return HEADER + "".join(f"A,sell,10,{quantity}\n" for quantity in self.sells)
+
+
+def apply(step, source, target, quantity, files):
+    """Makes a change on the disk, and in `files`, which says what file each name means."""
+    if source not in files:
+        return
+    file = files[source]
+    if step == "move":
+        if files.get(target) is not file:
+            os.rename(source, target)
+            files[target] = files.pop(source)
+    elif step == "remove":
+        os.remove(source)
+        del files[source]
+    elif step == "link":
+        Path(target).unlink(missing_ok=True)
+        os.link(source, target)
+        files[target] = file
+    elif step in ["copy", "overwrite"]:  # As `cp -p` does. A new file often gets the old one's inode.
+        if step == "copy":
+            Path(target).unlink(missing_ok=True)
+            files.pop(target, None)
+        files.setdefault(target, File([])).sells = list(file.sells)
+        Path(target).write_text(file.text())
+        os.utime(target, (0, 0))
+    elif step == "truncate":
+        file.sells = []
+        os.truncate(source, len(HEADER))
+    elif step == "append":
+        file.sells.append(quantity)
+        with open(source, "a") as log:
+            log.write(f"A,sell,10,{quantity}\n")
+
+
+def each_counts_once(last_sells, steps):
+    """The day is refused unless o.1.csv is the same file by its turn, with all the rows that it had."""
+    last = File(list(last_sells))
+    files = {"o.csv": File([1]), "o.1.csv": last, "spare.csv": File([2, 4])}
+    for name, file in files.items():
+        Path(name).write_text(file.text())
+        os.utime(name, (0, 0))
+    Path("buys").write_text(HEADER + "A,buy,10,1000\n")
+
+    def change():
+        for n, step in enumerate(steps):
+            apply(*step, 8 << n, files)
+
+    actual = replay_while(change, first=["buys", "o.csv"])
+    if "o.1.csv" not in files:
+        expected = refused("no such file or folder")
+    elif files["o.1.csv"] is last and last.sells[: len(last_sells)] == last_sells:
+        volume = 1 + sum(last.sells)
+        expected = opened(f"10.00,{volume},{1000 - volume},volume")
+    else:
+        expected = REPLACED
+    assert actual == expected, f"after {steps} on {last_sells}\nexpected {expected}\nbut got {actual}"
+
+
+STEPS = [
+    (step, source, target)
+    for step in ["move", "remove", "link", "copy", "overwrite", "truncate", "append"]
+    for source in NAMES
+    for target in NAMES
+    if source != target
+]
+
+rng = random.Random(2027)
+for steps in [[step] for step in STEPS] + [rng.choices(STEPS, k=rng.randint(2, 4)) for _ in range(60)]:
+    for last_sells in [[], [2]]:
+        in_own_folder((each_counts_once, last_sells, steps))
