@@ -11,7 +11,7 @@ With `--what-if`, these hold on both sides, each with its own collar and referen
 4. A symbol with no crossing orders is reported as unopened, and no symbol opens at a price where nothing trades.
 5. A reference price that isn't finite and positive never decides a price.
 6. Losing the model halfway through doesn't restart the day, or change any symbol's result to a different price.
-7. No order file is counted twice.
+7. Each order file that's named counts exactly once, or the day is refused.
 8. While its file is unchanged, one crash or freeze of the model changes no row. The one exception is the very first start of the model's process, which takes about 30 ms and comes before any of the program's code runs. A crash just then exits with 2, and so does a freeze, after five minutes. Neither prints results.
 9. A move comes only from the changes asked for. Both sides get the same orders and the same answer from the model, and while it keeps answering, today's columns are those of the same run without `--what-if`.
 10. A new price is a whole tick inside its own collar, and no other price there executes more volume.
@@ -32,6 +32,7 @@ With `--what-if`, these hold on both sides, each with its own collar and referen
 - A collar includes its bounds. They needn't be whole ticks, but at least one whole tick has to lie between them in the symbols file. A collar from `collar=P` may hold none.
 - Bad input stops the replay before any result is printed. That includes a limit that's empty or off the tick, an order for an unlisted symbol, a symbol that's listed or fitted twice, and a malformed model file.
 - Two names of one order file, even links, are bad input, and the later name is reported. Separate files with equal contents all count, as do equal rows. Every order file has to exist before the first is read.
+- An order file's name means the file that it meant before any orders were read. If that file has been moved, replaced, cut short or rewritten by its turn, that's bad input, and the name is reported. Rows that have been added to its end count, and so does a rewrite in place that only adds rows, since it looks the same. Once a file has been read, anything may happen to it.
 - A price is printed with as many decimal places as its tick has.
 - The model is only asked when two or more tied prices lie inside the collar, so other symbols need no coefficients. With `--what-if` it's asked once if either side needs it, and a tie that pressure or `reference=close` settles doesn't. If it gives no reference, only a side that needs one is undecided or falls back, and the symbol gets one warning.
 - The model's inputs and its price are floats, which is precise enough. README.md gives their limit.

@@ -4,6 +4,7 @@ import io
 import system
 import ./book { Book, Quantity, Side, Ticks }
 import ./listing { Amount, Listing, Price, Terms }
+import ./order_file { OrderFile }
 
 pub data Auction { listing: Listing, book: Book }
 
@@ -30,8 +31,12 @@ pub table Problem | message: Str {
 pub data BadInput { message: Text }
 
 pub fn Day.read(symbols: Path, orders: [Path]) -> Day {
+  read_files(symbols, orders) catch io.Error(e) { fail BadInput { message: e.unquoted() } }
+}
+
+fn read_files(symbols: Path, orders: [Path]) -> Day {
   var day = Day {}
-  each_row<Terms>(symbols, terms => day.add_symbol(terms))
+  each_row<Terms>(symbols, io.reader(symbols), terms => day.add_symbol(terms))
 
   // This comes before any is opened, since opening a named pipe again would wait forever.
   stats = orders.map(file => stat_of(file))
@@ -39,7 +44,11 @@ pub fn Day.read(symbols: Path, orders: [Path]) -> Day {
     fail BadInput { message: "{orders[index]}: the order file is named twice" }
   }
 
-  for file in orders { each_row<OrderRow>(file, row => day.add_order(row)) }
+  files = List.filled_by(orders.size, index => OrderFile.of(orders[index], stats[index]))
+  for file in files {
+    file.read(input => each_row<OrderRow>(file.path, input, row => day.add_order(row)))
+  }
+
   day
 }
 
@@ -127,9 +136,9 @@ fn read_limit(listing: Listing, text: Str) -> Ticks? {
   listing.ticks_in(price) else fail Problem.off_tick
 }
 
-fn each_row<T: csv.Csv + Owned>(file: Path, handle: fn(T) fails Problem) {
+fn each_row<T: csv.Csv + Owned>(file: Path, take input: io.Reader, handle: fn(T) fails Problem) {
   var rows = csv.named_line_reader(',')
-  io.reader(file).each_line(line => {
+  input.each_line(line => {
     match rows.add_line(line) {
       :row => {
         row = rows.decode<T>() catch e { fail bad_line(file, rows.line, cell_problem(e)) }
@@ -138,9 +147,7 @@ fn each_row<T: csv.Csv + Owned>(file: Path, handle: fn(T) fails Problem) {
       :need_input => {}
       :invalid(kind) => fail bad_line(file, rows.error_line(), kind.message().text())
     }
-  }) catch io.Error(e) {
-    fail BadInput { message: e.unquoted() }
-  }
+  })
 
   if rows.end() is :invalid(kind) {
     fail bad_line(file, rows.error_line(), kind.message().text())

@@ -2,6 +2,7 @@
 """Changes the order files while a named pipe holds up the built program, $PROGRAM."""
 import os
 import random
+import resource
 from dataclasses import dataclass
 from pathlib import Path
 
@@ -48,6 +49,32 @@ def expect_day(change, expected):
 
 in_own_folder((expect_day, lambda: None, opened("10.08,100,0,reference")))
 in_own_folder((expect_day, rotate, REPLACED))
+
+
+def with_last_replaced(make_first, make_second):
+    def change():
+        os.remove("o.1.csv")
+        make_second("o.1.csv")
+
+    Path("o.csv").write_text(HEADER)
+    make_first("o.1.csv")
+    actual = replay_while(change)
+    assert actual == REPLACED, (make_first, make_second, actual)
+
+
+def make_file(name):
+    Path(name).write_text(HEADER)
+
+
+def make_link(name):
+    Path(f"{name}.target").write_text(HEADER)
+    os.symlink(f"{name}.target", name)
+
+
+# A new pipe has no writer, so it has to be refused before it's waited for.
+for first in [make_file, os.mkfifo, make_link]:
+    for second in [make_file, os.mkfifo, lambda name: os.symlink("o.csv", name)]:
+        in_own_folder((with_last_replaced, first, second))
 
 
 NAMES = ["o.csv", "o.1.csv", "spare.csv"]
@@ -129,3 +156,16 @@ rng = random.Random(2027)
 for steps in [[step] for step in STEPS] + [rng.choices(STEPS, k=rng.randint(2, 4)) for _ in range(60)]:
     for last_sells in [[], [2]]:
         in_own_folder((each_counts_once, last_sells, steps))
+
+
+def more_files_than_can_be_open():
+    names = [f"{n}.csv" for n in range(5000)]
+    for name in names:
+        Path(name).write_text(HEADER + "A,sell,10,1\n")
+    Path("o.1.csv").write_text(HEADER + "A,buy,10,5000\n")
+    resource.setrlimit(resource.RLIMIT_NOFILE, (256, 256))
+    actual = replay_while(lambda: None, first=names)
+    assert actual == opened("10.00,5000,0,volume"), actual
+
+
+in_own_folder((more_files_than_can_be_open,))

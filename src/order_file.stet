@@ -1,0 +1,68 @@
+// An order file as it was before any orders were read. By its turn, its name may mean another.
+//
+// It isn't kept open meanwhile. A day may have more files than a process can hold, and opening a
+// named pipe early would release its writer.
+import file_details
+import io
+import unix { FileInfo }
+import xxh
+import ./day { BadInput }
+
+// A recorder may still be adding rows, so the file's size and time are free to change.
+pub type OrderFile {
+  pub readonly path: Path,
+  stat: io.Stat,
+  created_by: Int?,  // A new file often gets the inode of one that was removed.
+  checksum: u64?,    // A copy can be written over a regular file, in place.
+}
+
+pub fn OrderFile.of(path: Path, stat: io.Stat) -> OrderFile {
+  if stat.kind is not :file {
+    // Only an open file says when it was created, but a pipe's last change is no earlier.
+    metadata = file_details.metadata(path, follow: true) else fail replaced(path)
+    return OrderFile { path, stat, created_by: metadata.changed.to_nanos(), checksum: none }
+  }
+
+  file = open_same(path, stat)
+  OrderFile { path, stat, created_by: created(file), checksum: checksum_of(file, stat.size) }
+}
+
+// Fails if what `consume` was given turns out not to be this file.
+pub fn OrderFile.read(self, consume: fn(take io.Reader) fails BadInput | io.Error) {
+  file = open_same(@path, @stat)
+  if created(file) is some(time) and @created_by is some(latest) and time > latest {
+    fail replaced(@path)
+  }
+
+  consume(file.reader())
+
+  // This comes last, so that it also notices a file that's cut short while it's read.
+  if @checksum is some(was) and checksum_of(file, @stat.size) != was { fail replaced(@path) }
+}
+
+fn open_same(path: Path, stat: io.Stat) -> io.File {
+  file = io.open(path)
+  now = file.stat()
+  if not now.is_same_file(stat) or now.kind != stat.kind { fail replaced(path) }
+  file
+}
+
+// In nanoseconds since 1970, or none if the system doesn't say.
+fn created(file: io.File) -> Int? {
+  match FileInfo.id_of(file.handle) {
+    :ok(identity) => identity.created
+    :unsupported => none
+    :failed(reason) => fail file.error(reason)
+  }
+}
+
+// Covers the first `size` bytes.
+fn checksum_of(file: io.File, size: Size) -> u64 {
+  var hash = xxh.Xxh64.new()
+  file.read_with(max_bytes: size, chunk => hash.add(chunk))
+  hash.digest()
+}
+
+fn replaced(path: Path) -> BadInput {
+  BadInput { message: "{path}: the order file was moved or replaced during the replay" }
+}
