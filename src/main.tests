@@ -657,3 +657,38 @@ test "each side that needs the model falls back, with one warning, and counts as
       == CommandResult { stdout: summary_header + "3,1,0,1,1,0,0,0,100,50.00,100.00\n", stderr }
   })
 }
+
+fn given_twice(option: Str) -> CommandResult {
+  CommandResult { exit_code: 2, stderr: "uncross: {option} was given twice (see --help)\n" }
+}
+
+test "a second --model or --symbols is refused, even with the same file" with scenarios {
+  with_day(() => {
+    write_file("o.csv", orders_header + new_listing_orders)
+    second_model = "--model testdata/models/empty.json --fallback close o.csv"
+    expect run_with(new_listing, "above_close.json", second_model) == given_twice("--model")
+    expect run_with(new_listing, "above_close.json", "--symbols symbols o.csv")
+      == given_twice("--symbols")
+    expect run_command("{inputs} orders --model=testdata/day/model.json") == given_twice("--model")
+  })
+}
+
+const a_listing = "A,0.01,9,11,10\n"
+
+test "order files, --what-if and --fallback add up, and --summary may be repeated" with scenarios {
+  with_day(() => {
+    write_file("buys.csv", orders_header + "A,buy,10.10,100\n")
+    write_file("sells.csv", orders_header + "A,sell,9.90,100\n")
+    options = "--what-if collar=10 --fallback close --what-if reference=close --fallback close"
+    expect run_with(a_listing, "intercepts.json", "{options} buys.csv sells.csv") == CommandResult {
+      stdout: what_if_header
+        + "A,opened,10.03,100,0,reference,opened,10.00,100,0,reference,-0.03,-29.91\n",
+    }
+
+    expect run_with(
+      a_listing,
+      "intercepts.json",
+      "{options} --summary --summary buys.csv sells.csv",
+    ) == CommandResult { stdout: summary_header + "1,0,1,0,0,0,0,0,0,29.91,29.91\n" }
+  })
+}

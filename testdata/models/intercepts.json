@@ -1,0 +1,1 @@
+{"A": {"intercept": 0.03, "close": 1, "pressure": 0}}
