@@ -28,6 +28,7 @@ With `--what-if`, these hold on both sides, each with its own collar and referen
 - A tie with no reference is undecided, unless `--fallback close` settles it. The program doesn't guess, but finishes the day and exits with 1.
 - With `--fallback close`, the previous close is the reference if the model answers with an error, such as having no coefficients, or with a price that isn't finite and positive. Any exception that Python raises and survives, even a MemoryError, counts as such an answer. The symbol opens by the rule `close`, or `collar` if that moves the price, and gets one warning.
 - If the model crashes or is late in all of a symbol's tries, can't be reloaded or is no longer asked, the tie is undecided even with `--fallback close`, and its warning is the usual one. That includes a symbol with no coefficients, since only the model knows which those are.
+- Giving `--symbols` or `--model` twice is bad input, even with the same file, and the message names the option.
 - `--fallback` may be repeated. Every value has to be `close`, and they're checked before any file is read.
 - A collar includes its bounds. They needn't be whole ticks, but at least one whole tick has to lie between them in the symbols file. A collar from `collar=P` may hold none.
 - Bad input stops the replay before any result is printed. That includes a limit that's empty or off the tick, an order for an unlisted symbol, a symbol that's listed or fitted twice, and a malformed model file.

@@ -61,7 +61,7 @@ fn run(options: Options) -> Report {
 fn main() -> u8 { tasks.quit(run_and_print()) }
 
 fn run_and_print() -> u8 {
-  options = cli.read<Options>("uncross") catch e { return cli.report(e) }
+  options = cli.read<Options>("uncross", reject_repeats: true) catch e { return cli.report(e) }
   report = run(options) catch e {
     return io.report(bad_input, "uncross: {system.unquoted_line(e.message)}")
   }
