@@ -1,16 +1,20 @@
 #!/usr/bin/env python3
-"""Changes where the model's name leads during a replay by $PROGRAM, and then kills the model's process."""
+"""Changes the model's file during a replay by $PROGRAM, and then kills the model's process.
+
+Whatever has become of the file, the model that the day began with decides every tie.
+"""
+import itertools
 import os
 import shutil
 import signal
 from pathlib import Path
 
-from faulty_model import expected_replay, finish, in_own_folder, model_process, start_replay, write_day
+from faulty_model import FALLBACK, expected_replay, finish, in_own_folder, model_process, start_replay, write_day
 
 TIED = ["A", "B", "C"]
 
 
-def expect_good_day(change, is_link=False):
+def expect_good_day(change, is_link, options):
     """The orders come through a pipe, so the replay waits between its load and its first tie."""
     os.mkdir("day")
     os.chdir("day")
@@ -19,13 +23,13 @@ def expect_good_day(change, is_link=False):
         os.rename("model", "linked")
         os.symlink("linked", "model")
     os.mkfifo("pipe")
-    with start_replay("pipe") as replay:
+    with start_replay("pipe", options=options) as replay:
         with open("pipe", "w") as pipe:
             change()
             os.kill(model_process(replay), signal.SIGKILL)
             pipe.write(Path("orders").read_text())
         actual = finish(replay, 60)
-    assert actual == expected_replay(TIED, {}, crashes=1), (change.__name__, is_link, actual)
+    assert actual == expected_replay(TIED, {}, crashes=1), (change.__name__, is_link, options, actual)
 
 
 def rename_folder():
@@ -38,5 +42,41 @@ def link_to_a_copy():
     os.symlink("copy", "model")
 
 
-in_own_folder((expect_good_day, rename_folder))
-in_own_folder((expect_good_day, link_to_a_copy, True))
+def replace_folder():
+    rename_folder()
+    os.mkdir("../day")
+    Path("../day/model").write_text("{}")
+
+
+def replace_with_a_copy():
+    shutil.copy("model", "copy")
+    os.rename("copy", "model")
+
+
+def replace_with_a_pipe():
+    remove()
+    os.mkfifo("model")
+
+
+def remove():
+    os.remove("model")
+
+
+def add_a_newline():
+    with open("model", "a") as model:
+        model.write("\n")
+
+
+def refit():
+    Path("model").write_text(Path("model").read_text().replace("0.01", "0.07"))
+
+
+def drop_the_fits():
+    Path("model").write_text("{}")
+
+
+MOVES = [rename_folder, replace_folder, link_to_a_copy, replace_with_a_copy, replace_with_a_pipe, remove]
+EDITS = [add_a_newline, refit, drop_the_fits]
+
+for change, is_link, options in itertools.product(MOVES + EDITS, [False, True], [[], FALLBACK]):
+    in_own_folder((expect_good_day, change, is_link, options))
