@@ -2,6 +2,7 @@
 
 ## Open questions
 - **Should `--fallback close` also settle ties after the model is lost?** The ticket uses the close whenever the model gives no reference. But after a crash or a freeze, that would open a fitted symbol at another price than on a good day, and exit with 0, which rule 6 forbids. So the close is only used when the model itself answers that it has no price, and a lost model leaves its ties undecided. To change that, rule 6 needs an exception.
+- **Should the model be allowed to come through a pipe, or have any name?** Both are refused, as the other rules below say. Nothing in the program needs that, since the file is read once and Python never sees its name, but no ticket has asked to lift it.
 
 ## Rules that must always hold
 With `--what-if`, these hold on both sides, each with its own collar and reference.
@@ -12,7 +13,7 @@ With `--what-if`, these hold on both sides, each with its own collar and referen
 5. A reference price that isn't finite and positive never decides a price.
 6. Losing the model halfway through doesn't restart the day, or change any symbol's result to a different price.
 7. Each order file that's named counts exactly once, or the day is refused.
-8. While its file is unchanged, one crash or freeze of the model changes no row. The one exception is the very first start of the model's process, which takes about 30 ms and comes before any of the program's code runs. A crash just then exits with 2, and so does a freeze, after five minutes. Neither prints results.
+8. One crash or freeze of the model changes no row, whatever has become of its file or folder. There are two exceptions. If the program itself is moved or rebuilt during a run, a crash may leave the remaining ties undecided. The other is the very first start of the model's process, which takes about 30 ms and comes before any of the program's code runs. A crash just then exits with 2, and so does a freeze, after five minutes. Neither prints results.
 9. A move comes only from the changes asked for. Both sides get the same orders and the same answer from the model, and while it keeps answering, today's columns are those of the same run without `--what-if`.
 10. A new price is a whole tick inside its own collar, and no other price there executes more volume.
 11. `--fallback close` changes only results that would be undecided without it.
@@ -40,9 +41,9 @@ With `--what-if`, these hold on both sides, each with its own collar and referen
 - The model works in decimals, so that a float's error doesn't decide between two ticks that are equally near.
 - A price that the model returns past the halfway point between two ticks goes to the higher, however little it's past. One above 10,000,000,000 counts as that much.
 - A formula that isn't finite and positive gives its symbol no reference, with one warning and nothing else on standard error.
-- The model has to be a regular file, since it's read again after a crash or a freeze. The symbols and orders may come through pipes.
+- The model has to be a regular file. It's read once, before the symbols, and every reload uses those bytes. The symbols and orders may come through pipes.
 - The model's path has to be UTF-8, without a line break or the private characters near U+10FEFF that Stet uses to escape other bytes. Any other is bad input, though a link to it works.
-- A symbol gets three tries at a model that crashes or doesn't answer in time. A model file that has changed since the replay began isn't reloaded, so the remaining ties are undecided.
+- A symbol gets three tries at a model that crashes or doesn't answer in time.
 - Each try has 10 seconds, including any reload. A pause of the whole replay counts as one second at most. When a try runs out of time, Python is killed, and the next try starts it again. A symbol has timed out if none of its three tries got an answer, and any of them ran out of time. After three symbols in a row have timed out the model is no longer asked, so the remaining ties are undecided.
 - The program doesn't wait for Python to end, so a crash or a freeze after its last answer has no effect.
 - The model's first load has three tries too, of 10 seconds each. If all fail, the program exits with 2, prints no results and names the model file. A malformed model is refused at the first try.

@@ -6,7 +6,6 @@ The model file is a JSON object that gives those three coefficients for each sym
 """
 from __future__ import annotations
 
-import hashlib
 import json
 import math
 from dataclasses import dataclass, fields
@@ -56,12 +55,7 @@ class Model:
         self.coefficients = coefficients
 
     @staticmethod
-    def load(file: str, sha256: str) -> Model:
-        with open(file, "rb") as source:
-            contents = source.read()
-        if hashlib.sha256(contents).hexdigest() != sha256:
-            raise ValueError("the model file has changed since the replay began")
-
+    def load(contents: bytes) -> Model:
         entries = json.loads(contents, parse_int=float, object_pairs_hook=without_repeats)
         if not isinstance(entries, dict):
             raise ValueError("the model must be a JSON object with a member for each symbol")
@@ -86,9 +80,9 @@ class Model:
 loaded: Model | None = None
 
 
-def load(file: str, sha256: str) -> None:
+def load(contents: bytes) -> None:
     global loaded
-    loaded = Model.load(file, sha256)
+    loaded = Model.load(contents)
 
 
 def reference_price(symbol: str, features: Features) -> Answer:

@@ -3,7 +3,6 @@
 // Python keeps the loaded model itself. A handle would have to be made in main's own task, where a
 // crash ends the program, or be copied out of another, which waits for a process that's frozen.
 import glue
-import grants
 
 // What the model is told about a symbol. The quantities are those of all its orders.
 pub data Features { previous_close: F64, buy_quantity: Int, sell_quantity: Int }
@@ -15,8 +14,8 @@ pub type Answer =
 
 // Give a load or a price its time limit with `model_process.in_time`.
 pub port FairValue {
-  // Fails unless the file has this SHA-256, in hex.
-  load(file: grants.Readable, sha256: Str) within forever -> ok(()) | failed(glue.LibraryError)
+  // Takes the model file's bytes, and fails if they're malformed.
+  load(contents: [u8]) within forever -> ok(()) | failed(glue.LibraryError)
 
   reference_price(symbol: Str, features: Features) readonly within forever
     -> ok(Answer) | failed(glue.LibraryError)

@@ -1,18 +1,13 @@
 // These tests call the real Python, in its sandbox.
-import codec
-import sha256
 
 const models: [(Str, [u8])] = embed "../testdata/models/"
 
-fn digest_of(name: Str) -> Text {
+fn contents_of(name: Str) -> List<u8> {
   (_, contents) = models.first_where(model => model.0 == name) else panic("there's no such model")
-  codec.hex(sha256.sha256(contents))
+  contents
 }
 
-fn load_good_model() {
-  expect FairValue.load(grants.readable("testdata/models/good.json"), digest_of("good.json"))
-    is :ok(_)
-}
+fn load_good_model() { expect FairValue.load(contents_of("good.json")) is :ok(_) }
 
 fn features(buy_quantity: Int, sell_quantity: Int) -> Features {
   Features { previous_close: 10.0, buy_quantity, sell_quantity }
@@ -31,24 +26,16 @@ test "a symbol without coefficients has no reference" {
     and error.message == "LookupError: the model file has no coefficients for this symbol"
 }
 
-fn refusal(file: grants.Readable, sha256: Str) -> Text {
-  if FairValue.load(file, sha256) is :failed(error) { error.message } else { "accepted" }
-}
-
-test "a file that has changed is refused" {
-  expect refusal(grants.readable("testdata/models/good.json"), digest_of("list.json"))
-    == "ValueError: the model file has changed since the replay began"
+fn refusal(name: Str) -> Text {
+  if FairValue.load(contents_of(name)) is :failed(error) { error.message } else { "accepted" }
 }
 
 test "a malformed model is refused" {
-  expect refusal(grants.readable("testdata/models/list.json"), digest_of("list.json"))
+  expect refusal("list.json")
     == "ValueError: the model must be a JSON object with a member for each symbol"
-  expect refusal(grants.readable("testdata/models/incomplete.json"), digest_of("incomplete.json"))
+  expect refusal("incomplete.json")
     == "ValueError: ACME must have exactly these coefficients: intercept, close, pressure"
-  expect refusal(grants.readable("testdata/models/not_finite.json"), digest_of("not_finite.json"))
-    == "ValueError: ACME's intercept must be a finite number"
-  expect refusal(grants.readable("testdata/models/not_number.json"), digest_of("not_number.json"))
-    == "ValueError: ACME's close must be a finite number"
-  expect refusal(grants.readable("testdata/models/repeated.json"), digest_of("repeated.json"))
-    == "ValueError: ACME appears twice"
+  expect refusal("not_finite.json") == "ValueError: ACME's intercept must be a finite number"
+  expect refusal("not_number.json") == "ValueError: ACME's close must be a finite number"
+  expect refusal("repeated.json") == "ValueError: ACME appears twice"
 }

@@ -36,7 +36,7 @@ const bad_input: u8 = 2
 const output_lost: u8 = 3
 
 fn run(options: Options) -> Report {
-  // Each load reads the file again. A second read of a pipe would find it empty, or wait forever.
+  // Only a regular file is taken as the model.
   claim before FairValue.load {
     any io.stat(path) returned some(stat) { path == options.model.path() and stat.kind is :file }
   }

@@ -1,29 +1,25 @@
 // The model's file, which each new Python process has to load.
-import codec
-import grants
 import io
-import sha256
 import system
 import ./day { BadInput, stat_of }
 import ./fair_value { FairValue }
 
-// Each load is given the same digest, so a day is never priced by two different models.
-pub type ModelFile { pub readonly path: Path, sha256: Text }
+// The file is read once, and each load is given those bytes. So a day is never priced by two
+// different models, and a reload doesn't depend on what has become of the file.
+pub type ModelFile { pub readonly path: Path, pub readonly contents: List<u8> }
 
 pub fn ModelFile.read(path: Path) -> ModelFile {
   if stat_of(path).kind is not :file {
     fail BadInput { message: "{path}: the model must be a regular file" }
   }
 
-  // Python gets the name as text, so any bytes that Stet has escaped would name another file. And
-  // its sandbox isn't granted a name that has a line break.
   name = path.display()
   if system.raw_name_bytes(name) != name.bytes or name.has('\n') {
     fail BadInput { message: "{path}: the model file's name must be plain UTF-8, on one line" }
   }
 
   contents = io.read(path) catch e { fail BadInput { message: e.unquoted() } }
-  ModelFile { path, sha256: codec.hex(sha256.sha256(contents)) }
+  ModelFile { path, contents }
 }
 
-pub fn ModelFile.load(self) -> FairValue.load { FairValue.load(grants.readable(@path), @sha256) }
+pub fn ModelFile.load(self) -> FairValue.load { FairValue.load(@contents) }

@@ -219,7 +219,7 @@ fn load(file: ModelFile) {
   }
 }
 
-// The file was good at first, so if it's refused now, it has changed or gone.
+// These bytes loaded at first, so a refusal now is Python's own failure, and not a symbol's answer.
 fn reload(file: ModelFile) {
   load(file) catch :refused(message) {
     Log.line("uncross: {file.path}: {system.unquoted_line(message)}")

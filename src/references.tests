@@ -229,7 +229,7 @@ test "a reload that's late or refused uses one of the symbol's tries" {
 
   for _ in 0..3 { FairValue.reference_price.answer_next(:ok(:not_loaded)) }
   for _ in 0..3 {
-    FairValue.load.answer_next(:failed(glue.LibraryError { message: "changed" }))
+    FairValue.load.answer_next(:failed(glue.LibraryError { message: "MemoryError" }))
   }
 
   expect references.ask(auction_of("ACME")) fails :lost

@@ -64,20 +64,19 @@ def undecided(symbols):
 
 
 SOLE = ["SOLE,opened,10.00,5,0,volume"]
+UNFITTED_WARNINGS = [
+    f"uncross: {symbol} is undecided: LookupError: the model file has no coefficients for this symbol"
+    for symbol in UNFITTED
+]
 
 # The model is reloaded, and each symbol is decided once, as if nothing had happened.
 rows, warnings = replay_with_crash(lambda: None)
 assert rows == opened(EARLY) + undecided(UNFITTED) + opened(LATE) + SOLE
 assert any("starts a new one" in line for line in warnings), "the crash went unnoticed"
-assert [line for line in warnings if line.startswith("uncross:")] == [
-    f"uncross: {symbol} is undecided: LookupError: the model file has no coefficients for this symbol"
-    for symbol in UNFITTED
-]
+assert [line for line in warnings if line.startswith("uncross:")] == UNFITTED_WARNINGS
 
-# If the file has changed or gone, only the ties that were still to come are lost.
+# If the file has changed or gone, the model that the day began with still decides.
 for damage in [lambda: write_model(0.07), lambda: os.remove("model")]:
     rows, warnings = replay_with_crash(damage)
-    assert rows == opened(EARLY) + undecided(UNFITTED + LATE) + SOLE
-    assert warnings[-1] == (
-        "uncross: LATE49 is undecided: the model crashed or couldn't be reloaded, in each of 3 tries"
-    ), warnings[-1]
+    assert rows == opened(EARLY) + undecided(UNFITTED) + opened(LATE) + SOLE
+    assert [line for line in warnings if line.startswith("uncross:")] == UNFITTED_WARNINGS

@@ -56,7 +56,11 @@ echo '{}' > "$latin1_name"
 expect_exit 2 "$PROGRAM" --symbols symbols --model "$latin1_name" orders
 expect_text err "the model file's name must be plain UTF-8"
 
-# A pipe can only be read once, so a model couldn't be loaded from it, or reloaded.
+# The model has to be a regular file, though it may be redirected from one.
+echo '{"ACME": {"intercept": 0.03, "close": 1, "pressure": 0}}' > model
+expect_exit 0 "$PROGRAM" --symbols symbols --model /dev/stdin orders < model
+expect_text out ACME,opened,10.03,100,0,reference
+
 mkfifo pipe
 timeout 20 sh -c 'echo {} > pipe' > /dev/null 2>&1 &
 writer=$!
