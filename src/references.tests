@@ -236,6 +236,46 @@ test "a reload that's late or refused uses one of the symbol's tries" {
   expect references.ask(auction_of("ACME")) == 10.625
 }
 
+// A new process that never loads the model. Each load goes wrong in the script's next way.
+type BrokenModel {}
+
+BrokenModel is FairValue {
+  forward ping
+
+  fn load(self, _contents: [u8]) -> FairValue.load {
+    match Script.next() {
+      :answer | :answer_slowly => :ok(())
+      :refuse => :failed(glue.LibraryError { message: "no" })
+      :garble => :malformed
+      :crash => panic("the model crashed")
+      :freeze => :timed_out
+    }
+  }
+
+  fn reference_price(self, _symbol: Str, _features: Features) -> FairValue.reference_price {
+    :ok(:not_loaded)
+  }
+}
+
+type LoadFault = Behavior where it is not :answer | :answer_slowly
+
+test "a model that can't come back gets at most 12 loads, however they fail" (
+  faults: [LoadFault; 12],
+) with FairValue = BrokenModel {} {
+  sim.allow_panics(12)
+  plan([:answer])
+  var references = good_model()
+  for _ in 0..10 {
+    for fault in faults { plan([fault]) }
+  }
+
+  for _ in 0..20 {
+    expect references.ask(auction_of("ACME")) fails :lost | :no_answer | :given_up
+  }
+
+  expect FairValue.load.calls.size <= 1 + 12
+}
+
 test "a calm day loads the model once" {
   var references = good_model()
   for _ in 0..3 { expect references.ask(auction_of("ACME")) == 10.625 }

@@ -11,12 +11,12 @@ for crash in [KILL, "os._exit(0)"]:
     expect_replay([f"S{n}" for n in range(21)], f"if call_number == 5: {crash}", crashes=5)
 
 # Symbols that crash it every time get three tries each, and cost no other symbol its price.
-poisoned = [f"BAD{n}" for n in range(4)]
+poisoned = [f"BAD{n}" for n in range(20)]
 expect_replay(
     ["A", *poisoned, "B", "C"],
     f"if symbol.startswith('BAD'): {KILL}",
     undecided=dict.fromkeys(poisoned, LOST),
-    crashes=12,
+    crashes=60,
 )
 
 # Nor does a run of prices that aren't finite and positive.

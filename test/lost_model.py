@@ -1,21 +1,22 @@
 #!/usr/bin/env python3
 """Breaks a copy of the built program, $PROGRAM, during a long day, and then kills the model's process."""
 import os
+import shutil
 import signal
 from pathlib import Path
 
-from faulty_model import SOLE, build_with, model_process, side_by_side, start_replay, write_day
+from faulty_model import FALLBACK, SOLE, build_with, model_process, side_by_side, start_replay, write_day
 
 TIED = [f"S{n}" for n in range(5000)]
 
 
-def expect_quick_loss(damage):
+def expect_quick_loss(options, damage, *arguments):
     """The orders come through a pipe, so the replay waits between its load and its first tie."""
     write_day(TIED)
     os.mkfifo("pipe")
-    with start_replay("pipe", program=build_with()) as replay:
+    with start_replay("pipe", program=build_with(), options=options) as replay:
         with open("pipe", "w") as pipe:
-            damage()
+            damage(*arguments)
             os.kill(model_process(replay), signal.SIGKILL)
             pipe.write(Path("orders").read_text())
         output, errors = (stream.decode().splitlines() for stream in replay.communicate(timeout=20))
@@ -26,8 +27,17 @@ def expect_quick_loss(damage):
     assert len(errors) < len(TIED) + 100, len(errors)
 
 
-def move_the_program():
-    os.rename("build", "moved")
+def add_to_python(code):
+    [glue] = Path("build").glob("**/fair_value.py")
+    glue.write_text(f"{glue.read_text()}\n{code}\n")
 
 
-side_by_side((expect_quick_loss, move_the_program))
+DAMAGE = [
+    (os.rename, "build", "moved"),
+    (shutil.rmtree, "build"),
+    (add_to_python, "os._exit(1)"),
+    (add_to_python, "Model.load = lambda _: os._exit(1)"),
+    (add_to_python, "Model.load = lambda _: bytes(1 << 60)"),  # Python survives this MemoryError.
+]
+
+side_by_side(*[(expect_quick_loss, options, *damage) for damage in DAMAGE for options in [[], FALLBACK]])
