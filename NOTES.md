@@ -44,6 +44,7 @@ With `--what-if`, these hold on both sides, each with its own collar and referen
 - The model has to be a regular file. It's read once, before the symbols, and every reload uses those bytes. The symbols and orders may come through pipes.
 - The model's path has to be UTF-8, without a line break or the private characters near U+10FEFF that Stet uses to escape other bytes. Any other is bad input, though a link to it works.
 - A symbol gets three tries at a model that crashes or doesn't answer in time.
+- If all three end in a crash or a failed reload, the model gets three more tries just to load, half a second apart. If it loads, the day goes on, however many symbols in a row have crashed it. Otherwise it's no longer asked, and each remaining tie is undecided, with one warning that the model has stopped answering. A reload that freezes still takes its 10 seconds.
 - Each try has 10 seconds, including any reload. A pause of the whole replay counts as one second at most. When a try runs out of time, Python is killed, and the next try starts it again. A symbol has timed out if none of its three tries got an answer, and any of them ran out of time. After three symbols in a row have timed out the model is no longer asked, so the remaining ties are undecided.
 - The program doesn't wait for Python to end, so a crash or a freeze after its last answer has no effect.
 - The model's first load has three tries too, of 10 seconds each. If all fail, the program exits with 2, prints no results and names the model file. A malformed model is refused at the first try.

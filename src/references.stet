@@ -15,6 +15,10 @@ const max_tries = 3
 // have timed out, and not their tries.
 const max_timeouts_in_a_row = 3
 
+// A load that fails takes milliseconds, so without this a brief outage would look like a lasting
+// one.
+const pause_between_loads = 500ms
+
 pub type NoReference =
   | refused(Text)  // The model's own message.
   | invalid
@@ -32,7 +36,7 @@ pub fn NoReference.message(self) -> Text {
   }
 }
 
-pub type References { file: ModelFile, timeouts_in_a_row: Int = 0 }
+pub type References { file: ModelFile, timeouts_in_a_row: Int = 0, is_gone: Bool = false }
   claim 0 <= @timeouts_in_a_row <= 3
 
 // Makes the first load, so that a bad model is refused before the day begins.
@@ -82,10 +86,13 @@ pub fn References.ask(edit self, auction: Auction) -> Reference {
   // A reference that a try got isn't thrown away.
   claim every ask_once returned reference { succeeds and result == reference }
 
-  // The model is given up on after three timeouts in a row, and for nothing else. The limits in
-  // these claims are those of NOTES.md, so they don't use the constants above.
-  claim (fails NoReference.given_up) == (old @timeouts_in_a_row == 3)
-  claim if fails NoReference.given_up { FairValue.reference_price never called }
+  // The model is given up on after three timeouts in a row or once it's gone, and for nothing else.
+  // The limits in these claims are those of NOTES.md, so they don't use the constants above.
+  claim (fails NoReference.given_up) == (old @timeouts_in_a_row == 3 or old @is_gone)
+  claim if fails NoReference.given_up {
+    FairValue.reference_price never called and FairValue.load never called
+  }
+
   claim if fails NoReference.no_answer {
     FairValue.reference_price returned :timed_out | :canceled
       or FairValue.load returned :timed_out | :canceled
@@ -93,12 +100,16 @@ pub fn References.ask(edit self, auction: Auction) -> Reference {
 
   claim @timeouts_in_a_row
     == if fails NoReference.given_up {
-      3
+      old @timeouts_in_a_row
     } else if fails NoReference.no_answer {
       old @timeouts_in_a_row + 1
     } else {
       0
     }
+
+  // It's gone just if a symbol lost it, and it then failed to load by itself.
+  claim (comes_back called) == (fails NoReference.lost)
+  claim @is_gone == (old @is_gone or comes_back returned false)
 
   // A symbol only goes without a reference if the model answered, or had all three tries to.
   claim if fails {
@@ -122,15 +133,36 @@ pub fn References.ask(edit self, auction: Auction) -> Reference {
     not ask_once returned _ and every ask_once failed reason { reason is :lost | :no_answer }
   }
 
-  if @timeouts_in_a_row == max_timeouts_in_a_row { fail NoReference.given_up }
+  if @is_gone or @timeouts_in_a_row == max_timeouts_in_a_row { fail NoReference.given_up }
 
   reference = ask_with_retries(@file, auction) catch e {
     @timeouts_in_a_row = if e is :no_answer { @timeouts_in_a_row + 1 } else { 0 }
+    if e is :lost { @is_gone = not comes_back(@file) }
     fail e
   }
 
   @timeouts_in_a_row = 0
   reference
+}
+
+// A crash doesn't say whether the symbol was to blame, or Python can no longer start or load. A
+// load with no symbol tells them apart.
+fn comes_back(file: ModelFile) -> Bool {
+  claim FairValue.reference_price never called
+
+  // The answer is no only after three tries, in each of which the load failed or a call panicked.
+  claim FairValue.load.calls.size <= 3
+  claim result or attempt.calls.size == 3
+  claim if result { FairValue.load returned :ok(_) }
+  claim result or runtime.last_stop called or not FairValue.load returned :ok(_)
+
+  for earlier_tries in 0..max_tries {
+    if earlier_tries > 0 { _ = tasks.sleep(pause_between_loads) }
+    attempt(() => load(file)) catch _ { continue }
+    return true
+  }
+
+  false
 }
 
 // After a crash or a freeze, the next try reloads the model.

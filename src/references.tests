@@ -236,6 +236,22 @@ test "a reload that's late or refused uses one of the symbol's tries" {
   expect references.ask(auction_of("ACME")) == 10.625
 }
 
+type Outage = Int where 3 <= it <= 6
+
+test "after a symbol has lost the model, it gets three more loads, over a second" (failed: Outage) {
+  var references = good_model()
+  for _ in 0..3 { FairValue.reference_price.answer_next(:ok(:not_loaded)) }
+  for _ in 0..failed { FairValue.load.answer_next(:malformed) }
+  start = Clock.monotonic()
+  expect references.ask(auction_of("ACME")) fails :lost
+  if failed < 6 {
+    expect references.ask(auction_of("ACME")) == 10.625
+  } else {
+    expect Clock.monotonic() - start >= 1s
+    expect references.ask(auction_of("ACME")) fails :given_up
+  }
+}
+
 // A new process that never loads the model. Each load goes wrong in the script's next way.
 type BrokenModel {}
 

@@ -24,7 +24,12 @@ def expect_quick_loss(options, damage, *arguments):
     assert replay.returncode == 1, replay.returncode
     assert output[1:] == [f"{symbol},undecided,,,,no_reference" for symbol in TIED] + [SOLE]
     assert [line.split()[1] for line in errors if " is undecided: " in line] == TIED
-    assert len(errors) < len(TIED) + 100, len(errors)
+
+    # After the kill, the first symbol has three tries, and then the model has three. The runtime
+    # prints about 24 lines for each.
+    crashes = sum("starts a new one" in line for line in errors)
+    assert crashes <= 1 + 6, crashes
+    assert len(errors) < len(TIED) + 200, len(errors)
 
 
 def add_to_python(code):
