@@ -692,3 +692,50 @@ test "order files, --what-if and --fallback add up, and --summary may be repeate
     ) == CommandResult { stdout: summary_header + "1,0,1,0,0,0,0,0,0,29.91,29.91\n" }
   })
 }
+
+const a_orders = "A,buy,10.10,100\nA,sell,9.90,100\n"
+
+test "the symbols file's numbers may have exponents" with scenarios {
+  with_day(() => {
+    write_file("o.csv", orders_header + a_orders)
+    expect run_with("A,0.01,9,1e+05,10\n", "intercepts.json", "o.csv")
+      == CommandResult { stdout: results_header + "A,opened,10.03,100,0,reference\n" }
+
+    order_rows = "BIG,buy,100100,7\nBIG,sell,99900,7\nLOW,buy,12,100\nLOW,sell,10.50,100\n"
+    write_file("o.csv", orders_header + order_rows)
+    symbol_rows = "BIG,1e+01,9e+04,1.1E5,1e+05\nLOW,5.000000e-02,0e+00,1.100000e+01,1e1\n"
+    expect run_with(symbol_rows, "intercepts.json", "o.csv") == CommandResult {
+      stdout: results_header + "BIG,opened,100030,7,0,reference\nLOW,opened,11.00,100,0,collar\n",
+    }
+  })
+}
+
+test "a close with an exponent settles a tie, and centers a collar" with scenarios {
+  with_day(() => {
+    expected = """
+      NEW,opened,10.02,100,0,close,opened,10.02,100,0,close,0.00,0.00
+      UP,opened,20.50,50,0,reference,opened,20.20,50,0,collar,-0.30,-146.34
+
+      """
+    order_rows = "NEW,buy,10.10,100\nNEW,sell,9.90,100\nUP,buy,21,50\nUP,sell,19,50\n"
+    write_file("o.csv", orders_header + order_rows)
+    symbol_rows = "NEW,1e-02,9e0,1.1e1,1.0025e+01\nUP,1e-02,1.8e1,2.2e1,2e1\n"
+    expect run_with(symbol_rows, "intercepts.json", "--fallback close --what-if collar=1 o.csv")
+      == CommandResult { stdout: what_if_header + expected, stderr: fell_back(["NEW"]) }
+  })
+}
+
+test "a number that's out of range or too fine is refused for that reason" with scenarios {
+  with_day(() => {
+    write_file("o.csv", orders_header + a_orders)
+    expect run_with("A,0.01,9,1e+11,10\n", "intercepts.json", "o.csv") == CommandResult {
+      exit_code: 2,
+      stderr: "uncross: symbols: line 2: collar_high: must be more than 0 and at most 10000000000\n",
+    }
+
+    expect run_with("A,0.01,9,11,1.00000005e+01\n", "intercepts.json", "o.csv") == CommandResult {
+      exit_code: 2,
+      stderr: "uncross: symbols: line 2: previous_close: must be a number with at most 6 decimal places\n",
+    }
+  })
+}
