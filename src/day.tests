@@ -120,3 +120,71 @@ test "each order file counts once, or its second name is refused" (mentions: Lis
 
   expect Day.read("symbols", paths).auctions.values()[0].book.buy_total == 2 * mentions.size
 }
+
+// The number is digits * 10^scale.
+type Digits = Int where -99 <= it <= 99_999
+type Power = Int where -12 <= it <= 24
+data Number { digits: Digits, scale: Power }
+
+type Width = Int where 1 <= it <= 5
+data Spelling { exponent: Power, exponent_width: Width, trailing_zeros: Width, is_upper: Bool }
+
+fn Number.text(self, spelling: Spelling) -> Text {
+  shift = @scale - spelling.exponent
+  places = max(-shift, 0) + spelling.trailing_zeros - 1
+  digits = "{@digits.abs()}{"0".repeat(shift + places)}".pad_start(places + 1, '0')
+  mantissa = "{digits[..digits.size - places]}.{digits[digits.size - places..]}".trim_suffix(".")
+  mark =
+    "{if spelling.is_upper { "E" } else { "e" }}{if spelling.exponent < 0 { "-" } else { "+" }}"
+  exponent = spelling.exponent.abs().zero_pad(spelling.exponent_width)
+  "{if @digits < 0 { "-" } else { "" }}{mantissa}{mark}{exponent}"
+}
+
+// The number in an Amount's units, or what's wrong with it.
+type Verdict = units(Int) | out_of_range | too_fine
+
+fn Number.verdict(self, may_be_zero: Bool) -> Verdict {
+  if @digits < 0 or (@digits == 0 and not may_be_zero) { return :out_of_range }
+  if @digits == 0 { return :units(0) }
+  if @scale > 10 or (@scale >= 0 and @digits * 10.pow(@scale) > 10_000_000_000) {
+    return :out_of_range
+  }
+
+  if @scale >= -6 { return :units(@digits * 10.pow(@scale + 6)) }
+  divisor = 10.pow(-6 - @scale)
+  if @digits % divisor == 0 { :units(@digits / divisor) } else { :too_fine }
+}
+
+const number_columns: [Str; 4] = ["tick", "collar_low", "collar_high", "previous_close"]
+
+test "a symbol's number is read by its value, or refused for the true reason" (
+  number: Number,
+  spelling: Spelling,
+) {
+  index = each(0..4)
+  var cells: List<Text> = ["0.000001", "0", "10000000000", "1"]
+  cells[index] = number.text(spelling)
+  row = "A,{cells.join(",")}\n"
+  start = "symbols: line 2: {number_columns[index]}: must be"
+  range = if index == 1 { "0 to 10000000000" } else { "more than 0 and at most 10000000000" }
+  match number.verdict(may_be_zero: index == 1) {
+    :units(units) => {
+      terms = read(row, orders_header).auctions.values()[0].listing.terms
+      values: [Amount; 4] = [terms.tick, terms.collar_low, terms.collar_high, terms.previous_close]
+      expect values[index].units == units
+    }
+    :out_of_range => expect refusal(row, orders_header) == "{start} {range}"
+    :too_fine => {
+      expect refusal(row, orders_header) == "{start} a number with at most 6 decimal places"
+    }
+  }
+}
+
+test "an order's limit is read by its value" (number: Number, spelling: Spelling) {
+  (row, orders) = ("A,0.000001,0,1,1\n", orders_header + "A,buy,{number.text(spelling)},1\n")
+  if number.verdict(may_be_zero: false) is :units(units) {
+    expect read(row, orders).auctions.values()[0].book.buys[0].limit == units
+  } else {
+    expect refusal(row, orders) == "orders: line 2: {Problem.bad_price.message}"
+  }
+}
