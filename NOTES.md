@@ -18,11 +18,12 @@ With `--what-if`, these hold on both sides, each with its own collar and referen
 10. A new price is a whole tick inside its own collar, and no other price there executes more volume.
 11. `--fallback close` changes only results that would be undecided without it.
 12. A price that the previous close settles is a whole tick inside the collar, and no other price there executes more volume.
+13. How a price is written never changes the answer.
 
 ## Other rules
 - The order files hold the orders that are live at the auction. There are no cancels or amendments, and the order of the rows doesn't matter.
 - CSV columns are found by name, and other columns are ignored.
-- Prices and ticks are above 0 and at most 10,000,000,000, with up to 6 decimal places. A collar's low bound may be 0. Quantities are whole numbers, and one side of a symbol can total up to 2^63 - 1.
+- Prices and ticks are above 0 and at most 10,000,000,000, with up to 6 decimal places. A collar's low bound may be 0. Each is read by its value, so 100000, 100000.0000000 and 1e+05 are the same. In the symbols file, spaces and tabs around a number are ignored, and one that's refused is reported with its column, and as either out of range or not a number with up to 6 places. Quantities are whole numbers, and one side of a symbol can total up to 2^63 - 1.
 - Unless `search=collar` says otherwise, every price is searched, inside the collar or outside it, and the winner is then clamped. Take a collar of 9 to 11, a reference of 10, a market buy of 300, and sells of 100 at 9.50 and 1 at 500. Every tick from 9.50 to 11.00 trades the same, and the symbol opens at 11.00, by the rule `collar`.
 - Ticks above the highest price allowed still count as tied, up to the 10^16th tick, on both sides. So where a market buy ties them all, `tie=pressure` opens at the collar's top by the rule `collar`, even if that top is 10,000,000,000. Only with a tick of 0.000001, which has no higher one, is the rule there `pressure`.
 - Orders that cross only outside the collar leave the symbol unopened, by the rule `collar`.

@@ -2,7 +2,7 @@
 import ./auction { Outcome, Rules, uncross, unopened }
 import ./book { Book, Ticks }
 import ./day { BadInput }
-import ./listing { Hundredths, Listing, Percent, Reference }
+import ./listing { Hundredths, Listing, Percent, Reference, read_decimal }
 
 pub type ReferenceSource = model | close
 
@@ -35,7 +35,7 @@ pub fn Changes.read(list: Str) -> Changes {
 fn Changes.add(edit self, change: Str) {
   if change.strip_prefix("collar=") is some(number) {
     if @collar is not none { fail Problem.repeated }
-    hundredths = Hundredths.read(number) else fail Problem.bad_percent
+    hundredths = read_decimal<Hundredths>(number) else fail Problem.bad_percent
     @collar = Percent.of(hundredths) else fail Problem.bad_percent
     return
   }

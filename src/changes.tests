@@ -5,7 +5,8 @@ import ./plain { PlainOrder, book_of, buy, sell }
 test "each change is read, and they combine in any order" {
   expect Changes.read("collar=0") == Changes { collar: 0 }
   expect Changes.read("collar=100.00") == Changes { collar: 100 }
-  expect Changes.read("collar={each("1.5", "1.500", "15e-1")}") == Changes { collar: 1.5 }
+  expect Changes.read("collar={each("1.5", "1.500", "15e-1", "0.15e+0001")}")
+    == Changes { collar: 1.5 }
   expect Changes.read("search=collar") == Changes { rules: Rules { search: :collar } }
   expect Changes.read("tie=pressure") == Changes { rules: Rules { tie: :pressure } }
   expect Changes.read("reference=close") == Changes { reference: :close }

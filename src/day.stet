@@ -1,15 +1,27 @@
 // A day's symbols and their orders, read from CSV files.
 import csv
+import decimal { Unbounded }
 import io
 import system
 import ./book { Book, Quantity, Side, Ticks }
-import ./listing { Amount, Listing, Price, Terms }
+import ./listing { Amount, Listing, Price, PriceOrZero, Terms, read_decimal }
 import ./order_file { OrderFile }
 
 pub data Auction { listing: Listing, book: Book }
 
 // The auctions are in the order of the symbols file.
 pub type Day { pub readonly auctions: Map<Text, Auction> = Map() }
+
+// The numbers are text, since csv's own reading of them refuses some spellings, such as 1e+05.
+data SymbolRow {
+  symbol: Text,
+  tick: Text,
+  collar_low: Text,
+  collar_high: Text,
+  previous_close: Text,
+}
+
+SymbolRow is csv.Csv
 
 // The price is a limit, or the word "market". An empty one is refused, since a limit that was lost
 // would otherwise trade at any price.
@@ -27,6 +39,9 @@ pub table Problem | message: Str {
   too_many_shares | "this side's quantities add up to more than 9223372036854775807"
 }
 
+// The message names the column.
+data BadNumber { message: Text }
+
 // The message names the file, and the line if there is one.
 pub data BadInput { message: Text }
 
@@ -36,7 +51,7 @@ pub fn Day.read(symbols: Path, orders: [Path]) -> Day {
 
 fn read_files(symbols: Path, orders: [Path]) -> Day {
   var day = Day {}
-  each_row<Terms>(symbols, io.reader(symbols), terms => day.add_symbol(terms))
+  each_row<SymbolRow>(symbols, io.reader(symbols), row => day.add_symbol(row.terms()))
 
   // This comes before any is opened, since opening a named pipe again would wait forever.
   stats = orders.map(file => stat_of(file))
@@ -81,6 +96,43 @@ fn first_repeat(files: [io.Stat]) -> Int? {
   none
 }
 
+fn SymbolRow.terms(self) -> Terms {
+  Terms {
+    symbol: @symbol,
+    tick: read_price("tick", @tick),
+    collar_low: read_number("collar_low", @collar_low, "0 to 10000000000"),
+    collar_high: read_price("collar_high", @collar_high),
+    previous_close: read_price("previous_close", @previous_close),
+  }
+}
+
+fn read_price(column: Str, cell: Str) -> Price {
+  range = "more than 0 and at most 10000000000"
+  Price.of(read_number(column, cell, range)) else fail must_be(column, range)
+}
+
+const well_formed = "a number with at most 6 decimal places"
+const blanks = ascii_set(" \t")
+
+fn read_number(column: Str, cell: Str, range: Str) -> PriceOrZero {
+  if cell.is_empty() {
+    fail BadNumber { message: "{column}: is empty, but must be {well_formed}" }
+  }
+
+  text = cell.trim_chars(blanks)
+  if read_decimal<Amount>(text) is some(amount) {
+    return PriceOrZero.of(amount) else fail must_be(column, range)
+  }
+
+  is_out_of_range = Unbounded.read(text) is some(number)
+    and (number.is_negative or number.compare(Unbounded.of_int(10_000_000_000)) > 0)
+  fail must_be(column, if is_out_of_range { range } else { well_formed })
+}
+
+fn must_be(column: Str, rule: Str) -> BadNumber {
+  BadNumber { message: "{column}: must be {rule}" }
+}
+
 fn Day.add_symbol(edit self, terms: Terms) {
   // The symbol starts with its own terms and no orders, and no other symbol is replaced.
   claim if succeeds {
@@ -123,7 +175,7 @@ fn Day.add_order(edit self, row: OrderRow) {
 
 // How many shares the row offers on `side`, at a price in an Amount's units.
 spec fn OrderRow.shares_at(self, side: Side, units: Int) -> Int {
-  is_in_limit = Amount.read(@price) is some(limit)
+  is_in_limit = read_decimal<Amount>(@price) is some(limit)
     and (if side == :buy { units <= limit.units } else { units >= limit.units })
   if @side == side and (@price == "market" or is_in_limit) { @quantity } else { 0 }
 }
@@ -131,18 +183,27 @@ spec fn OrderRow.shares_at(self, side: Side, units: Int) -> Int {
 // Returns none for a market order.
 fn read_limit(listing: Listing, text: Str) -> Ticks? {
   if text == "market" { return none }
-  amount = Amount.read(text) else fail Problem.bad_price
+  amount = read_decimal<Amount>(text) else fail Problem.bad_price
   price = Price.of(amount) else fail Problem.bad_price
   listing.ticks_in(price) else fail Problem.off_tick
 }
 
-fn each_row<T: csv.Csv + Owned>(file: Path, take input: io.Reader, handle: fn(T) fails Problem) {
+fn each_row<T: csv.Csv + Owned>(
+  file: Path,
+  take input: io.Reader,
+  handle: fn(T) fails Problem | BadNumber,
+) {
   var rows = csv.named_line_reader(',')
   input.each_line(line => {
     match rows.add_line(line) {
       :row => {
         row = rows.decode<T>() catch e { fail bad_line(file, rows.line, cell_problem(e)) }
-        handle(row) catch problem { fail bad_line(file, rows.line, problem.message) }
+        handle(row) catch e {
+          match e {
+            Problem(problem) => fail bad_line(file, rows.line, problem.message)
+            BadNumber(number) => fail bad_line(file, rows.line, number.message)
+          }
+        }
       }
       :need_input => {}
       :invalid(kind) => fail bad_line(file, rows.error_line(), kind.message().text())

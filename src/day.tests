@@ -48,6 +48,25 @@ test "a bad symbol is refused with its line" {
     == "symbols: line 2: tick: must be more than 0 and at most 10000000000"
 }
 
+test "a symbol's numbers may have blanks around them" {
+  expect read("A, 0.05,9 ,\t11\t, 1e1 ", orders_header).auctions.values()[0].listing.terms
+    == Terms { symbol: "A", tick: 0.05, collar_low: 9, collar_high: 11, previous_close: 10 }
+}
+
+test "a symbol's number is refused for the true reason, even if it's far out or isn't one" {
+  start = "symbols: line 2: collar_low: must be"
+  far = "9".repeat(each(3, 4, 30))
+  expect refusal(
+    "A,1,{each("1e{far}", "-1e{far}", "-1e-{far}", "1{far}0000000")},9,5",
+    orders_header,
+  ) == "{start} 0 to 10000000000"
+  expect refusal("A,1,{each("1e-{far}", " ", "nan", "1e", "1 1")},9,5", orders_header)
+    == "{start} a number with at most 6 decimal places"
+  expect refusal("A,1,,9,5", orders_header)
+    == "symbols: line 2: collar_low: is empty, but must be a number with at most 6 decimal places"
+  expect refusal("A,1,-0e{far},9,5", orders_header) == "accepted"
+}
+
 test "a bad order is refused with its line" {
   expect order_refusal("ZINC,buy,10,1") == "orders: line 2: the symbol isn't in the symbols file"
   expect order_refusal("ACME,buy,10.01,1") == "orders: line 2: the price isn't a whole tick"

@@ -1,5 +1,5 @@
 // A symbol's tick and collar, and the conversions between its prices and whole ticks.
-import csv
+import decimal
 import ./best_prices { Span }
 import ./book { Ticks }
 
@@ -14,6 +14,12 @@ pub type Reference = FineAmount where 0 <= it <= 10_000_000_000
 pub type Hundredths = Decimal(2)
 pub type Percent = Hundredths where 0 <= it <= 100
 
+// Reads a number by its value. Returns none if it isn't one, or is too large or too fine for D.
+pub fn read_decimal<D: Decimal>(text: Str) -> D? {
+  // The first is quicker, but stops at an exponent of three digits.
+  D.read(text) else (try decimal.Unbounded.read(text)).to<D>()
+}
+
 // A row of the symbols file. The collar includes its bounds, which needn't be whole ticks.
 pub data Terms {
   symbol: Text,
@@ -22,8 +28,6 @@ pub data Terms {
   collar_high: Price,
   previous_close: Price,
 }
-
-pub Terms is csv.Csv
 
 pub type Listing { pub readonly terms: Terms, pub readonly collar: Span }
   claim every ticks: Ticks {
