@@ -41,6 +41,14 @@ fn run(options: Options) -> Report {
     any io.stat(path) returned some(stat) { path == options.model.path() and stat.kind is :file }
   }
 
+  // A day is never priced by two models: the file is read once, and every load gets those bytes.
+  claim ModelFile.read.calls.size <= 1
+  claim before FairValue.load(contents) {
+    any ModelFile.read(path) returned file {
+      path == options.model.path() and file.contents == contents
+    }
+  }
+
   // A second --what-if adds to the first, so that no change is dropped unnoticed.
   what_if: Changes? = if options.what_if.is_empty() {
     none

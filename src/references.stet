@@ -152,7 +152,7 @@ fn comes_back(file: ModelFile) -> Bool {
 
   // The answer is no only after three tries, in each of which the load failed or a call panicked.
   claim FairValue.load.calls.size <= 3
-  claim result or attempt.calls.size == 3
+  claim result or (attempt.calls.size == 3 and not attempt returned _)
   claim if result { FairValue.load returned :ok(_) }
   claim result or runtime.last_stop called or not FairValue.load returned :ok(_)
 
