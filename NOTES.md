@@ -1,8 +1,8 @@
 # Notes
 
 ## Open questions
-- **Should `--fallback close` also settle ties after the model is lost?** The ticket uses the close whenever the model gives no reference. But after a crash or a freeze, that would open a fitted symbol at another price than on a good day, and exit with 0, which rule 6 forbids. So the close is only used when the model itself answers that it has no price, and a lost model leaves its ties undecided. To change that, rule 6 needs an exception.
 - **Should the model be allowed to come through a pipe, or have any name?** Both are refused, as the other rules below say. Nothing in the program needs that, since the file is read once and Python never sees its name, but no ticket has asked to lift it.
+- **Should a model that freezes at every reload be given up on sooner?** A day whose model can't come back should end within a few seconds of a good one, and does if the reloads fail. But a frozen reload looks like a slow one until its 10 seconds are up, so such a day takes up to two minutes longer, however many ties it has.
 
 ## Rules that must always hold
 With `--what-if`, these hold on both sides, each with its own collar and reference.
@@ -13,7 +13,7 @@ With `--what-if`, these hold on both sides, each with its own collar and referen
 5. A reference price that isn't finite and positive never decides a price.
 6. Losing the model halfway through doesn't restart the day, or change any symbol's result to a different price.
 7. Each order file that's named counts exactly once, or the day is refused.
-8. One crash or freeze of the model changes no row, whatever has become of its file or folder. There are two exceptions. If the program itself is moved or rebuilt during a run, a crash may leave the remaining ties undecided. The other is the very first start of the model's process, which takes about 30 ms and comes before any of the program's code runs. A crash just then exits with 2, and so does a freeze, after five minutes. Neither prints results.
+8. One crash or freeze of the model changes no row, whatever has become of its file or folder. There are two exceptions. One is a settled limit: if the program itself is moved or rebuilt during a run, a crash may leave the remaining ties undecided. The other is the very first start of the model's process, which takes about 30 ms and comes before any of the program's code runs. A crash just then exits with 2, and so does a freeze, after five minutes. Neither prints results.
 9. A move comes only from the changes asked for. Both sides get the same orders and the same answer from the model, and while it keeps answering, today's columns are those of the same run without `--what-if`.
 10. A new price is a whole tick inside its own collar, and no other price there executes more volume.
 11. `--fallback close` changes only results that would be undecided without it.
@@ -22,14 +22,14 @@ With `--what-if`, these hold on both sides, each with its own collar and referen
 
 ## Other rules
 - The order files hold the orders that are live at the auction. There are no cancels or amendments, and the order of the rows doesn't matter.
-- CSV columns are found by name, and other columns are ignored.
+- CSV columns are found by name, and other columns are ignored. It's a settled limit that unused columns have to be valid CSV in UTF-8 too, and can't share a name. Quotes there can join rows, and a last row that's cut short can't always be noticed.
 - Prices and ticks are above 0 and at most 10,000,000,000, with up to 6 decimal places. A collar's low bound may be 0. Each is read by its value, so 100000, 100000.0000000 and 1e+05 are the same. In the symbols file, spaces and tabs around a number are ignored, and one that's refused is reported with its column, and as either out of range or not a number with up to 6 places. Quantities are whole numbers, and one side of a symbol can total up to 2^63 - 1.
 - Unless `search=collar` says otherwise, every price is searched, inside the collar or outside it, and the winner is then clamped. Take a collar of 9 to 11, a reference of 10, a market buy of 300, and sells of 100 at 9.50 and 1 at 500. Every tick from 9.50 to 11.00 trades the same, and the symbol opens at 11.00, by the rule `collar`.
 - Ticks above the highest price allowed still count as tied, up to the 10^16th tick, on both sides. So where a market buy ties them all, `tie=pressure` opens at the collar's top by the rule `collar`, even if that top is 10,000,000,000. Only with a tick of 0.000001, which has no higher one, is the rule there `pressure`.
 - Orders that cross only outside the collar leave the symbol unopened, by the rule `collar`.
 - A tie with no reference is undecided, unless `--fallback close` settles it. The program doesn't guess, but finishes the day and exits with 1.
 - With `--fallback close`, the previous close is the reference if the model answers with an error, such as having no coefficients, or with a price that isn't finite and positive. Any exception that Python raises and survives, even a MemoryError, counts as such an answer. The symbol opens by the rule `close`, or `collar` if that moves the price, and gets one warning.
-- If the model crashes or is late in all of a symbol's tries, can't be reloaded or is no longer asked, the tie is undecided even with `--fallback close`, and its warning is the usual one. That includes a symbol with no coefficients, since only the model knows which those are.
+- It's a settled limit that a lost model doesn't fall back on the close, so that rule 6 stands. If the model crashes or is late in all of a symbol's tries, can't be reloaded or is no longer asked, the tie is undecided even with `--fallback close`, and its warning is the usual one. That includes a symbol with no coefficients, since only the model knows which those are.
 - Giving `--symbols` or `--model` twice is bad input, even with the same file, and the message names the option.
 - `--fallback` may be repeated. Every value has to be `close`, and they're checked before any file is read.
 - A collar includes its bounds. They needn't be whole ticks, but at least one whole tick has to lie between them in the symbols file. A collar from `collar=P` may hold none.

@@ -76,14 +76,18 @@ A symbol is `undecided` if either side is. Otherwise it's `gained` if it opens o
 
 ## The files
 - **Symbols** are CSV with the columns `symbol`, `tick`, `collar_low`, `collar_high` and `previous_close`.
-- **Orders** are one or more CSV files with the columns `symbol`, `side` (`buy` or `sell`), `price` (a limit, or `market`) and `quantity`. A file that's named twice is refused.
+- **Orders** are one or more CSV files with the columns `symbol`, `side` (`buy` or `sell`), `price` (a limit, or `market`) and `quantity`. A file that's named twice is refused, and so is one that's moved or replaced before its turn to be read.
 - **The model** is a JSON object that gives each symbol an `intercept`, a `close` and a `pressure`. With `buys` and `sells` as the total quantities of the symbol's orders, src/fair_value.py returns
 
       intercept + close * previous_close + pressure * (buys - sells) / (buys + sells)
 
+Prices are read by their value, so `1e+05` is 100000. `--symbols` and `--model` can each be given only once.
+
 The coefficients, the previous close and the model's price pass through floats, so each is exact up to 15 significant digits. Beyond that, a tie can go to another tick than exact arithmetic would choose. With a tick of 0.000001, a reference of 9999999999.999997 opens at 9999999999.999996.
 
-If Python crashes, the model is reloaded from its file and the replay carries on from the same symbol. If it doesn't answer in 10 seconds, it's killed and replaced in the same way. Finding its process needs Linux's /proc. Without that, a frozen model leaves the remaining ties undecided. A crash or a freeze in the moment when Python first starts, before it loads the model, ends the run with 2 (see NOTES.md).
+The model's file is read once, at the start. If Python crashes, the model is reloaded from those bytes and the replay carries on from the same symbol, whatever has become of the file. If it doesn't answer in 10 seconds, it's killed and replaced in the same way. Finding its process needs Linux's /proc. Without that, a frozen model leaves the remaining ties undecided. A crash or a freeze in the moment when Python first starts, before it loads the model, ends the run with 2 (see NOTES.md).
+
+If the model can't be loaded again, as when the program itself has been moved or rebuilt, it's given up on after about a second. The remaining ties are then undecided, with one warning each.
 
 ## What's proved
 The *best prices* are those with the most volume and then the smallest imbalance, of all ticks inside the collar or outside it. With `search=collar` they're the best of the collar's ticks. For any symbol's orders, tick, collar and reference, by today's rules or changed ones:
@@ -108,10 +112,10 @@ In such a replay, whatever the model does:
 - A price that it gives in time is always used, unless the call panics.
 - It's only reported as failing if a call to it, or a reload, did fail.
 - It gets at most three tries at a symbol, and all three before it's reported as crashed or late.
-- During the ties, a try that's counted as late kills Python, and no other try does.
-- It's no longer asked once the count of timeouts in a row reaches three, and for no other reason. That the count starts at zero is only tested.
+- A try at a symbol kills Python if it's counted as late, and otherwise doesn't.
+- It's no longer asked once the count of timeouts in a row reaches three, or once a symbol has lost it and three more tries just to load it have all failed, and for no other reason. That the day starts with neither against it is only tested.
 - Its first load gets at most three tries, and only gets fewer if it loads or is refused.
-- Its file is checked to be a regular file before it's first loaded.
+- Its file is checked to be a regular file before it's first loaded, and every load in a day is given the same bytes.
 
 With `--what-if`:
 - The changed side's collar is the listed one, or with `collar=P` holds exactly the allowed prices that are whole ticks within P percent of the previous close. A new price lies in that collar, and no other tick there executes more volume.
@@ -132,10 +136,10 @@ With `--fallback close`, in a plain run and on each side of `--what-if`:
 **Checked on every call:** the model's price is finite and positive. The proofs rely on that check.
 
 **Only tested,** though the rules above depend on it:
-- **Reading the input.** That covers the command line, the symbols file, and adding each valid order exactly once. It also covers choosing today's rules when no change is asked for.
+- **Reading the input.** That covers the command line, the symbols file, the value of a price as it's written, noticing that an order file has been moved or replaced, and adding each valid order exactly once. It also covers choosing today's rules when no change is asked for.
 - **Noticing what went wrong with the model.** That covers telling a crash from a bad price, and counting a try as late after 10 seconds, even in a reload. So it isn't proved that a frozen Python is always killed, or that a crash never leads to the previous close.
-- **Recovering.** That covers surviving a crash or a freeze, killing Python and no other process, and reloading the same model. REVIEWS.md has a case where the reload fails.
+- **Recovering.** That covers surviving a crash or a freeze, killing Python and no other process, and how soon the day ends if the model can't come back.
 - **The Python model** and its formula.
 - **Writing the output.** The proofs end at each symbol's results and move. They don't cover the figures as printed, the warnings or the exit code.
 
-The scripts in test/ compare a day of 5,000 symbols with a second implementation of the rules, today's and with each combination of changes, with and without `--fallback close`. They also make the real Python crash many times in a day, give bad prices, answer late and freeze, in its first load too, and they suspend a replay. slow/give_up.py freezes it at every call, which takes 90 seconds, so run that one by hand.
+The scripts in test/ compare a day of 5,000 symbols with a second implementation of the rules, today's and with each combination of changes, with and without `--fallback close`. They also make the real Python crash many times in a day, give bad prices, answer late and freeze, in its first load too, and they suspend a replay. Others move, replace and edit the order files, the model's file and the program itself during a run. slow/give_up.py freezes it at every call, which takes 90 seconds, so run that one by hand.
