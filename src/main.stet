@@ -11,7 +11,9 @@ import ./fair_value { FairValue }
 import ./fallback { Fallback }
 import ./model_file { ModelFile }
 import ./references { References }
-import ./replay { Report, replay, replay_both_ways, summarize }
+import ./replay { Results, replay }
+import ./report { Layout }
+import ./tie_breaker { TieBreaker }
 
 // Replays a day's opening auctions, and prints each symbol's opening price.
 data Options {
@@ -31,11 +33,15 @@ Options is cli.Cli {
   fallback as "--fallback close", what_if as "--what-if CHANGES", orders as "ORDERS"
 }
 
+fn Options.layout(self) -> Layout {
+  if @what_if.is_empty() { :today } else if @summary { :summary } else { :both_ways }
+}
+
 const some_undecided: u8 = 1
 const bad_input: u8 = 2
 const output_lost: u8 = 3
 
-fn run(options: Options) -> Report {
+fn run(options: Options) -> Results {
   // Only a regular file is taken as the model.
   claim before FairValue.load {
     any io.stat(path) returned some(stat) { path == options.model.path() and stat.kind is :file }
@@ -50,8 +56,8 @@ fn run(options: Options) -> Report {
   }
 
   // A second --what-if adds to the first, so that no change is dropped unnoticed.
-  what_if: Changes? = if options.what_if.is_empty() {
-    none
+  changes = if options.what_if.is_empty() {
+    Changes {}
   } else {
     Changes.read(options.what_if.join(","))
   }
@@ -59,9 +65,8 @@ fn run(options: Options) -> Report {
   fallback = Fallback.read(options.fallback)
   references = References.load(ModelFile.read(options.model.path()))
   day = Day.read(options.symbols.path(), options.orders.map(file => file.path()))
-  changes = what_if else return replay(day, fallback, references)
-  if options.summary { return summarize(day, changes, fallback, references) }
-  replay_both_ways(day, changes, fallback, references)
+  var tie_breaker = TieBreaker { references, fallback }
+  replay(day, changes, options.layout(), edit tie_breaker)
 }
 
 // Returning would wait for Python to end, and exit with 101 if it had frozen since its last call.
@@ -70,13 +75,13 @@ fn main() -> u8 { tasks.quit(run_and_print()) }
 
 fn run_and_print() -> u8 {
   options = cli.read<Options>("uncross", reject_repeats: true) catch e { return cli.report(e) }
-  report = run(options) catch e {
+  results = run(options) catch e {
     return io.report(bad_input, "uncross: {system.unquoted_line(e.message)}")
   }
 
-  io.write_stdout(report.csv) catch e {
+  io.write_stdout(results.csv) catch e {
     return io.report(output_lost, "uncross: the output is incomplete: {e}")
   }
 
-  if report.undecided > 0 { some_undecided } else { 0 }
+  if results.undecided > 0 { some_undecided } else { 0 }
 }

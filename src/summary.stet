@@ -10,7 +10,7 @@ pub type Summary {
   gained: Int = 0,
   lost: Int = 0,
   unopened: Int = 0,
-  pub readonly undecided: Int = 0,
+  undecided: Int = 0,
   volume_change: i128 = 0,
   // These two are of the moves' sizes, in hundredths of a basis point.
   total_move: i128 = 0,
