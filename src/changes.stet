@@ -1,7 +1,7 @@
 // The changes of rule that --what-if asks for, and a symbol's outcome under them.
 import ./auction { Outcome, Rules, uncross, unopened }
+import ./bad_input { BadInput }
 import ./book { Book, Ticks }
-import ./day { BadInput }
 import ./listing { Hundredths, Listing, Percent, Reference, read_decimal }
 
 pub type ReferenceSource = model | close

@@ -3,6 +3,7 @@ import csv
 import decimal { Unbounded }
 import io
 import system
+import ./bad_input { BadInput }
 import ./book { Book, Quantity, Side, Ticks }
 import ./listing { Amount, Listing, Price, PriceOrZero, Terms, read_decimal }
 import ./order_file { OrderFile }
@@ -42,9 +43,6 @@ pub table Problem | message: Str {
 // The message names the column.
 data BadNumber { message: Text }
 
-// The message names the file, and the line if there is one.
-pub data BadInput { message: Text }
-
 pub fn Day.read(symbols: Path, orders: [Path]) -> Day {
   read_files(symbols, orders) catch io.Error(e) { fail BadInput { message: e.unquoted() } }
 }
@@ -53,47 +51,11 @@ fn read_files(symbols: Path, orders: [Path]) -> Day {
   var day = Day {}
   each_row<SymbolRow>(symbols, io.reader(symbols), row => day.add_symbol(row.terms()))
 
-  // This comes before any is opened, since opening a named pipe again would wait forever.
-  stats = orders.map(file => stat_of(file))
-  if first_repeat(stats) is some(index) {
-    fail BadInput { message: "{orders[index]}: the order file is named twice" }
-  }
-
-  files = List.filled_by(orders.size, index => OrderFile.of(orders[index], stats[index]))
-  for file in files {
+  for file in OrderFile.all(orders) {
     file.read(input => each_row<OrderRow>(file.path, input, row => day.add_order(row)))
   }
 
   day
-}
-
-pub fn stat_of(file: Path) -> io.Stat {
-  stat = io.stat(file) catch e { fail BadInput { message: e.unquoted() } }
-  stat else fail BadInput { message: io.error(file, :missing).unquoted() }
-}
-
-// Returns the position of the first file that's the same as an earlier one.
-fn first_repeat(files: [io.Stat]) -> Int? {
-  claim if result is some(index) {
-    0 <= index < files.size
-      and any earlier in 0..index { files[index].is_same_file(files[earlier]) }
-  }
-
-  claim every later in 0..(result else files.size), earlier in 0..later {
-    not files[later].is_same_file(files[earlier])
-  }
-
-  var seen = Set<(Int, Int)>()
-  for index, file in files {
-    invariant every id in seen {
-      any earlier in 0..index { id == (files[earlier].device, files[earlier].inode) }
-    }
-
-    if seen.has((file.device, file.inode)) { return index }
-    seen.add((file.device, file.inode))
-  }
-
-  none
 }
 
 fn SymbolRow.terms(self) -> Terms {

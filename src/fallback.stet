@@ -1,8 +1,8 @@
 // --fallback close, which lets the previous close settle a tie that the model has no price for.
 import ./auction { Opening, Outcome }
+import ./bad_input { BadInput }
 import ./book { Book, Ticks }
 import ./changes { Changes }
-import ./day { BadInput }
 import ./listing { Listing }
 import ./references { NoReference }
 

@@ -1,7 +1,7 @@
 // The model's file, which each new Python process has to load.
 import io
 import system
-import ./day { BadInput, stat_of }
+import ./bad_input { BadInput, stat_of }
 import ./fair_value { FairValue }
 
 // The file is read once, and each load is given those bytes. So a day is never priced by two

@@ -1,14 +1,16 @@
-// An order file as it was before any orders were read. By its turn, its name may mean another.
+// Sees that each order file counts exactly once. No two names may mean one file, and by a file's
+// turn to be read, its name mustn't have come to mean another.
 //
-// It isn't kept open meanwhile. A day may have more files than a process can hold, and opening a
+// The files aren't kept open meanwhile. A day may have more than a process can hold, and opening a
 // named pipe early would release its writer.
 import file_details
 import io
 import unix { FileInfo }
 import xxh
-import ./day { BadInput }
+import ./bad_input { BadInput, stat_of }
 
-// A recorder may still be adding rows, so the file's size and time are free to change.
+// An order file as it was before any orders were read. A recorder may still be adding rows, so its
+// size and time are free to change.
 pub type OrderFile {
   pub readonly path: Path,
   stat: io.Stat,
@@ -16,7 +18,41 @@ pub type OrderFile {
   checksum: u64?,    // A copy can be written over a regular file, in place.
 }
 
-pub fn OrderFile.of(path: Path, stat: io.Stat) -> OrderFile {
+pub fn OrderFile.all(paths: [Path]) -> List<OrderFile> {
+  // This comes before any is opened, since opening a named pipe again would wait forever.
+  stats = paths.map(path => stat_of(path))
+  if first_repeat(stats) is some(index) {
+    fail BadInput { message: "{paths[index]}: the order file is named twice" }
+  }
+
+  List.filled_by(paths.size, index => OrderFile.of(paths[index], stats[index]))
+}
+
+// Returns the position of the first file that's the same as an earlier one.
+fn first_repeat(files: [io.Stat]) -> Int? {
+  claim if result is some(index) {
+    0 <= index < files.size
+      and any earlier in 0..index { files[index].is_same_file(files[earlier]) }
+  }
+
+  claim every later in 0..(result else files.size), earlier in 0..later {
+    not files[later].is_same_file(files[earlier])
+  }
+
+  var seen = Set<(Int, Int)>()
+  for index, file in files {
+    invariant every id in seen {
+      any earlier in 0..index { id == (files[earlier].device, files[earlier].inode) }
+    }
+
+    if seen.has((file.device, file.inode)) { return index }
+    seen.add((file.device, file.inode))
+  }
+
+  none
+}
+
+fn OrderFile.of(path: Path, stat: io.Stat) -> OrderFile {
   if stat.kind is not :file {
     // Only an open file says when it was created, but a pipe's last change is no earlier.
     metadata = file_details.metadata(path, follow: true) else fail replaced(path)

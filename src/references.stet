@@ -2,7 +2,8 @@
 import runtime
 import system
 import tasks
-import ./day { Auction, BadInput }
+import ./bad_input { BadInput }
+import ./day { Auction }
 import ./fair_value { FairValue, Features }
 import ./listing { FineAmount, Reference }
 import ./model_file { ModelFile }
