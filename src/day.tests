@@ -8,6 +8,9 @@ const symbols_header = "symbol,tick,collar_low,collar_high,previous_close\n"
 const acme = "ACME,0.05,9,11,10\n"
 const orders_header = "symbol,side,price,quantity\n"
 
+const bad_price =
+  "the price must be market, or above 0 and at most 10000000000, with up to 6 decimal places"
+
 fn read(symbols: Str, orders: Str) -> Day {
   io.save("symbols", symbols_header + symbols) catch _ { panic("the fake disk failed") }
   io.save("orders", orders) catch _ { panic("the fake disk failed") }
@@ -71,9 +74,9 @@ test "a bad order is refused with its line" {
   expect order_refusal("ZINC,buy,10,1") == "orders: line 2: the symbol isn't in the symbols file"
   expect order_refusal("ACME,buy,10.01,1") == "orders: line 2: the price isn't a whole tick"
   expect order_refusal("ACME,buy,{each("", "0", "-1", "nan", "10.0000001", "10000000001")},1")
-    == "orders: line 2: {Problem.bad_price.message}"
+    == "orders: line 2: {bad_price}"
   expect order_refusal("ACME,buy,10,{Int.max_value()}\nACME,buy,10,1")
-    == "orders: line 3: {Problem.too_many_shares.message}"
+    == "orders: line 3: this side's quantities add up to more than 9223372036854775807"
 }
 
 test "a row that doesn't fit its columns is refused" {
@@ -204,6 +207,6 @@ test "an order's limit is read by its value" (number: Number, spelling: Spelling
   if number.verdict(may_be_zero: false) is :units(units) {
     expect read(row, orders).auctions.values()[0].book.buys[0].limit == units
   } else {
-    expect refusal(row, orders) == "orders: line 2: {Problem.bad_price.message}"
+    expect refusal(row, orders) == "orders: line 2: {bad_price}"
   }
 }

@@ -3,13 +3,15 @@ import decimal
 import ./best_prices { Span }
 import ./book { Ticks }
 
+pub const max_price = 10_000_000_000
+
 pub type Amount = Decimal(6)
-pub type Price = Amount where 0 < it <= 10_000_000_000
-pub type PriceOrZero = Amount where 0 <= it <= 10_000_000_000
+pub type Price = Amount where 0 < it <= max_price
+pub type PriceOrZero = Amount where 0 <= it <= max_price
 
 // A reference has two more places than a price, so it can lie exactly between any two ticks.
 pub type FineAmount = Decimal(8)
-pub type Reference = FineAmount where 0 <= it <= 10_000_000_000
+pub type Reference = FineAmount where 0 <= it <= max_price
 
 pub type Hundredths = Decimal(2)
 pub type Percent = Hundredths where 0 <= it <= 100
@@ -70,7 +72,7 @@ pub fn Listing.with_collar(self, percent: Percent) -> Listing? {
   Listing.of(Terms {
     ..@terms,
     collar_low: close - reach,
-    collar_high: min(close + reach, 10_000_000_000),
+    collar_high: min(close + reach, max_price),
   })
 }
 

@@ -5,7 +5,7 @@ import tasks
 import ./bad_input { BadInput }
 import ./day { Auction }
 import ./fair_value { FairValue, Features }
-import ./listing { FineAmount, Reference }
+import ./listing { FineAmount, Reference, max_price }
 import ./model_file { ModelFile }
 import ./model_process { ModelProcess, in_time }
 
@@ -266,5 +266,5 @@ fn reload(file: ModelFile) {
 fn to_reference(price: F64) -> Reference {
   require price.is_finite() and price > 0.0
 
-  FineAmount.from_float(min(price, 10_000_000_000.0), :ceiling) else panic("it's in range")
+  FineAmount.from_float(min(price, F64(max_price)), :ceiling) else panic("it's in range")
 }
