@@ -22,9 +22,9 @@ pub fn Fallback.read(values: [Text]) -> Fallback {
 // Whether the close stands in for a reference that's missing for this reason. A model that's lost
 // may have had a price, so the close could open the symbol at another one than on a good day.
 pub table Fallback.covers(self, reason: NoReference) -> Bool {
-  :off   | _                                => false
-  :close | :refused(_) or :invalid          => true
-  :close | :no_answer or :given_up or :lost => false
+  :off   | _                                     => false
+  :close | :fault(:refused(_) | :invalid)        => true
+  :close | :fault(:late | :crashed) or :given_up => false
 }
 
 // One side's outcome, with the previous close in place of the model's reference. Today's side has

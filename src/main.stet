@@ -63,7 +63,7 @@ fn run(options: Options) -> Results {
   }
 
   fallback = Fallback.read(options.fallback)
-  references = References.load(ModelFile.read(options.model.path()))
+  references = References.start(ModelFile.read(options.model.path()))
   day = Day.read(options.symbols.path(), options.orders.map(file => file.path()))
   var tie_breaker = TieBreaker { references, fallback }
   replay(day, changes, options.layout(), edit tie_breaker)

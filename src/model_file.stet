@@ -2,7 +2,6 @@
 import io
 import system
 import ./bad_input { BadInput, stat_of }
-import ./fair_value { FairValue }
 
 // The file is read once, and each load is given those bytes. So a day is never priced by two
 // different models, and a reload doesn't depend on what has become of the file.
@@ -21,5 +20,3 @@ pub fn ModelFile.read(path: Path) -> ModelFile {
   contents = io.read(path) catch e { fail BadInput { message: e.unquoted() } }
   ModelFile { path, contents }
 }
-
-pub fn ModelFile.load(self) -> FairValue.load { FairValue.load(@contents) }

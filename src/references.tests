@@ -2,8 +2,9 @@ import glue
 import sim
 import system { FakeDisk }
 import ./auction { uncross }
-import ./fair_value { FairValue }
-import ./listing { Amount, Listing, Price, Terms }
+import ./fair_value { Features }
+import ./listing { Amount, FineAmount, Listing, Price, Terms }
+import ./model_process { ModelProcess }
 import ./plain
 
 const good: [u8] = embed "../testdata/models/good.json"
@@ -18,7 +19,7 @@ with ModelProcess = SparedProcess {}, Fs, Disk, FileInfo = FakeDisk.new()
 
 fn good_model() -> References {
   Fs.files["testdata/models/good.json"] = good
-  References.load(ModelFile.read("testdata/models/good.json"))
+  References.start(ModelFile.read("testdata/models/good.json"))
 }
 
 fn auction_of(symbol: Str, previous_close: Price = 10) -> Auction {
@@ -34,16 +35,19 @@ test "the model is told the previous close and each side's quantity" {
 
 test "a price that isn't finite and positive is refused, and isn't asked for again" {
   var references = good_model()
-  expect references.ask(auction_of(each("NEGATIVE", "ZERO", "INFINITE"))) fails :invalid
+  expect references.ask(auction_of(each("NEGATIVE", "ZERO", "INFINITE"))) fails :fault(:invalid)
   expect FairValue.reference_price.calls.size == 1
 }
 
 test "bad prices and refusals don't cost later symbols their model" {
   var references = good_model()
   symbol = each("NEGATIVE", "ZERO", "INFINITE")
-  for _ in 0..4 { expect references.ask(auction_of(symbol)) fails :invalid }
   for _ in 0..4 {
-    expect references.ask(auction_of("UNFITTED")) fails :refused(_)
+    expect references.ask(auction_of(symbol)) fails :fault(:invalid)
+  }
+
+  for _ in 0..4 {
+    expect references.ask(auction_of("UNFITTED")) fails :fault(:refused(_))
   }
 
   expect references.ask(auction_of("ACME")) == 10.625
@@ -54,7 +58,7 @@ test "every price is checked, even if Python lets a bad one through" {
   var references = good_model()
   price = each(F64.infinity() - F64.infinity(), F64.infinity(), 0.0, -1.0)
   FairValue.reference_price.answer_next(:ok(:price(price)))
-  expect references.ask(auction_of("ACME")) fails :invalid
+  expect references.ask(auction_of("ACME")) fails :fault(:invalid)
 }
 
 test "a model that's too slow gives no reference, and is given up on at the third symbol in a row" {
@@ -67,7 +71,7 @@ test "a model that's too slow gives no reference, and is given up on at the thir
 
 fn expect_timeout(edit references: References) {
   for _ in 0..3 { FairValue.reference_price.answer_next(:timed_out) }
-  expect references.ask(auction_of("ACME")) fails :no_answer
+  expect references.ask(auction_of("ACME")) fails :fault(:late)
 }
 
 test "a float's error doesn't move a reference off the halfway point" {
@@ -168,7 +172,7 @@ test "the model has 10 seconds for each answer" with FairValue = FakeModel {} {
   var references = good_model()
   plan([:crash, :freeze, :answer_slowly, :freeze, :freeze, :freeze])
   expect references.ask(auction_of("ACME")) == 8
-  expect references.ask(auction_of("ACME")) fails :no_answer
+  expect references.ask(auction_of("ACME")) fails :fault(:late)
   expect ModelProcess.kill.calls.size == 4
 }
 
@@ -178,17 +182,17 @@ test "each symbol gets three tries at a model that crashes" with FairValue = Fak
   plan([:crash, :crash, :answer])
   expect references.ask(auction_of("ACME")) == 7
   plan([:crash, :crash, :crash])
-  expect references.ask(auction_of("ACME")) fails :lost
+  expect references.ask(auction_of("ACME")) fails :fault(:crashed)
   plan([:crash, :crash, :answer])
   expect references.ask(auction_of("ACME")) == 7
 }
 
 // The model crashes or freezes at a symbol some times, and then does `next` unless the tries have
 // run out.
-type Fault = Behavior where it is :crash | :freeze
+type Silence = Behavior where it is :crash | :freeze
 type FaultCount = Int where 0 <= it <= 3
 type Ending = Behavior where it is not :crash | :freeze
-data Tie { faults: [Fault; 3], fault_count: FaultCount, next: Ending }
+data Tie { faults: [Silence; 3], fault_count: FaultCount, next: Ending }
 type Ties = List<Tie> where it.size <= 20
 
 test "whatever the model does, a day's ties go as NOTES.md says" (ties: Ties)
@@ -209,10 +213,10 @@ test "whatever the model does, a day's ties go as NOTES.md says" (ties: Ties)
     match behaviors[behaviors.size - 1] {
       :answer => expect references.ask(auction_of("ACME")) == 7
       :answer_slowly => expect references.ask(auction_of("ACME")) == 8
-      :refuse => expect references.ask(auction_of("ACME")) fails :refused("no")
-      :garble => expect references.ask(auction_of("ACME")) fails :invalid
-      :crash | :freeze if is_missed => expect references.ask(auction_of("ACME")) fails :no_answer
-      :crash | :freeze => expect references.ask(auction_of("ACME")) fails :lost
+      :refuse => expect references.ask(auction_of("ACME")) fails :fault(:refused("no"))
+      :garble => expect references.ask(auction_of("ACME")) fails :fault(:invalid)
+      :crash | :freeze if is_missed => expect references.ask(auction_of("ACME")) fails :fault(:late)
+      :crash | :freeze => expect references.ask(auction_of("ACME")) fails :fault(:crashed)
     }
 
     expect Script.left.is_empty()
@@ -232,18 +236,20 @@ test "a reload that's late or refused uses one of the symbol's tries" {
     FairValue.load.answer_next(:failed(glue.LibraryError { message: "MemoryError" }))
   }
 
-  expect references.ask(auction_of("ACME")) fails :lost
+  expect references.ask(auction_of("ACME")) fails :fault(:crashed)
   expect references.ask(auction_of("ACME")) == 10.625
 }
 
 type Outage = Int where 3 <= it <= 6
 
-test "after a symbol has lost the model, it gets three more loads, over a second" (failed: Outage) {
+test "after a symbol has crashed the model, it gets three more loads, over a second" (
+  failed: Outage,
+) {
   var references = good_model()
   for _ in 0..3 { FairValue.reference_price.answer_next(:ok(:not_loaded)) }
   for _ in 0..failed { FairValue.load.answer_next(:malformed) }
   start = Clock.monotonic()
-  expect references.ask(auction_of("ACME")) fails :lost
+  expect references.ask(auction_of("ACME")) fails :fault(:crashed)
   if failed < 6 {
     expect references.ask(auction_of("ACME")) == 10.625
   } else {
@@ -286,7 +292,7 @@ test "a model that can't come back gets at most 12 loads, however they fail" (
   }
 
   for _ in 0..20 {
-    expect references.ask(auction_of("ACME")) fails :lost | :no_answer | :given_up
+    expect references.ask(auction_of("ACME")) fails :fault(:crashed | :late) | :given_up
   }
 
   expect FairValue.load.calls.size <= 1 + 12
@@ -295,7 +301,7 @@ test "a model that can't come back gets at most 12 loads, however they fail" (
 test "a calm day loads the model once" {
   var references = good_model()
   for _ in 0..3 { expect references.ask(auction_of("ACME")) == 10.625 }
-  expect references.ask(auction_of("UNFITTED")) fails :refused(_)
+  expect references.ask(auction_of("UNFITTED")) fails :fault(:refused(_))
   expect references.ask(auction_of("ACME")) == 10.625
   expect FairValue.load.calls.size == 1
 }

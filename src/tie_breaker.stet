@@ -33,7 +33,7 @@ pub fn TieBreaker.decide(edit self, auction: Auction, changes: Changes) -> Compa
   // So a model that's lost can leave a tie undecided, but can't lead to a guess.
   claim @fallback == old @fallback
   claim every References.ask failed reason {
-    if @fallback is :close and reason is :refused(_) | :invalid {
+    if @fallback is :close and reason is :fault(:refused(_) | :invalid) {
       result.today == outcome_at_close(auction.listing, auction.book)
         and result.changed == outcome_at_close(auction.listing, auction.book, changes)
     } else {

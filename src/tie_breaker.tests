@@ -11,7 +11,7 @@ with Fs, Disk, FileInfo = FakeDisk.new()
 // The tick is 1, the collar is from 3 to 6, and the previous close is 1.
 fn compared(orders: [PlainOrder], changes: Changes, fallback: Fallback = :off) -> Comparison {
   Fs.files["testdata/models/good.json"] = good
-  references = References.load(ModelFile.read("testdata/models/good.json"))
+  references = References.start(ModelFile.read("testdata/models/good.json"))
   var tie_breaker = TieBreaker { references, fallback }
   auction = Auction { listing: plain.listed(1, 3, 6), book: plain.book_of(orders) }
   tie_breaker.decide(auction, changes)
