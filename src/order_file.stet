@@ -11,11 +11,22 @@ import ./bad_input { BadInput, stat_of }
 
 // An order file as it was before any orders were read. A recorder may still be adding rows, so its
 // size and time are free to change.
-pub type OrderFile {
-  pub readonly path: Path,
-  stat: io.Stat,
-  created_by: Int?,  // A new file often gets the inode of one that was removed.
-  checksum: u64?,    // A copy can be written over a regular file, in place.
+pub type OrderFile { pub readonly path: Path, stat: io.Stat, fingerprint: Fingerprint }
+
+// An inode isn't enough to know a file by. A new file often gets the inode of one that was removed,
+// and a copy can be written over a regular file, in place. The times are nanoseconds since 1970, or
+// none if the system doesn't say.
+type Fingerprint =
+  | regular(created_at: Int?, checksum: u64)
+  | pipe(last_changed_at: Int?)  // This covers anything else that isn't a regular file.
+
+// A file that was created after this time is another one.
+fn Fingerprint.latest_creation_time(self) -> Int? {
+  match self {
+    :regular(created_at, _) => created_at
+    // Only an open file says when it was created, but a pipe's last change is no earlier.
+    :pipe(last_changed_at) => last_changed_at
+  }
 }
 
 pub fn OrderFile.all(paths: [Path]) -> List<OrderFile> {
@@ -54,26 +65,28 @@ fn first_repeat(files: [io.Stat]) -> Int? {
 
 fn OrderFile.of(path: Path, stat: io.Stat) -> OrderFile {
   if stat.kind is not :file {
-    // Only an open file says when it was created, but a pipe's last change is no earlier.
     metadata = file_details.metadata(path, follow: true) else fail replaced(path)
-    return OrderFile { path, stat, created_by: metadata.changed.to_nanos(), checksum: none }
+    return OrderFile { path, stat, fingerprint: :pipe(metadata.changed.to_nanos()) }
   }
 
   file = open_same(path, stat)
-  OrderFile { path, stat, created_by: created(file), checksum: checksum_of(file, stat.size) }
+  OrderFile { path, stat, fingerprint: :regular(creation_time(file), checksum_of(file, stat.size)) }
 }
 
 // Fails if what `consume` was given turns out not to be this file.
 pub fn OrderFile.read(self, consume: fn(take io.Reader) fails BadInput | io.Error) {
   file = open_same(@path, @stat)
-  if created(file) is some(time) and @created_by is some(latest) and time > latest {
-    fail replaced(@path)
-  }
+  is_newer = creation_time(file) is some(time)
+    and @fingerprint.latest_creation_time() is some(latest)
+    and time > latest
+  if is_newer { fail replaced(@path) }
 
   consume(file.reader())
 
   // This comes last, so that it also notices a file that's cut short while it's read.
-  if @checksum is some(was) and checksum_of(file, @stat.size) != was { fail replaced(@path) }
+  if @fingerprint is :regular(_, was) and checksum_of(file, @stat.size) != was {
+    fail replaced(@path)
+  }
 }
 
 fn open_same(path: Path, stat: io.Stat) -> io.File {
@@ -83,8 +96,7 @@ fn open_same(path: Path, stat: io.Stat) -> io.File {
   file
 }
 
-// In nanoseconds since 1970, or none if the system doesn't say.
-fn created(file: io.File) -> Int? {
+fn creation_time(file: io.File) -> Int? {
   match FileInfo.id_of(file.handle) {
     :ok(identity) => identity.created
     :unsupported => none
