@@ -10,7 +10,8 @@ from pathlib import Path
 
 sys.path.append(str(Path(__file__).resolve().parent.parent / "test"))
 
-from faulty_model import FALLBACK, expect_replay, side_by_side
+from faulty_model import expect_replay
+from harness import FALLBACK, side_by_side
 
 LATE = "the model didn't answer in time"
 GIVEN_UP = "the model has stopped answering"

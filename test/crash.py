@@ -10,7 +10,7 @@ import signal
 import subprocess
 from pathlib import Path
 
-from faulty_model import model_process
+from harness import model_pid
 
 EARLY = [f"EARLY{n}" for n in range(50)]
 UNFITTED = [f"UNFITTED{n}" for n in range(1000)]
@@ -46,7 +46,7 @@ def replay_with_crash(before_crash):
         first_warning = replay.stderr.readline()
         assert b"UNFITTED0 is undecided" in first_warning, first_warning
         before_crash()
-        os.kill(model_process(replay), signal.SIGKILL)
+        os.kill(model_pid(replay), signal.SIGKILL)
         warnings = first_warning + replay.communicate(timeout=120)[1]
     finally:
         replay.kill()

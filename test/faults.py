@@ -1,6 +1,8 @@
 #!/usr/bin/env python3
 """Has the real Python crash, or give bad prices, at symbols that have coefficients."""
-from faulty_model import FALLBACK, build_with, expect_replay, expected_replay, finish, start_replay, write_day
+from faulty_model import build_with, expect_replay
+from harness import FALLBACK, run_replay
+from tied_day import expected_replay, write_day
 
 KILL = "os.kill(os.getpid(), signal.SIGKILL)"
 LOST = "the model crashed or couldn't be reloaded, in each of 3 tries"
@@ -44,6 +46,5 @@ write_day(tied)
 program = build_with(f"if call_number == 5 or symbol == 'BAD': {KILL}")
 expected = expected_replay(tied, {"BAD": LOST}, crashes=4)
 expected.rows = [f"{row},{row.partition(',')[2]},{',' if 'BAD' in row else '0.00,0.00'}" for row in expected.rows]
-with start_replay(program=program, options=["--what-if", "search=collar"]) as replay:
-    actual = finish(replay, 60)
+actual = run_replay(program=program, options=["--what-if", "search=collar"])
 assert actual == expected, f"expected {expected}\nbut got {actual}"

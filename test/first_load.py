@@ -7,7 +7,9 @@ import signal
 import time
 from pathlib import Path
 
-from faulty_model import build_with, expected_replay, finish, model_process, side_by_side, start_replay, write_day
+from faulty_model import build_with
+from harness import finish, model_pid, side_by_side, start_replay
+from tied_day import expected_replay, write_day
 
 TIED = ["A", "B"]
 FAULTS = [signal.SIGKILL, signal.SIGSTOP]
@@ -16,8 +18,8 @@ FAULTS = [signal.SIGKILL, signal.SIGSTOP]
 ANNOUNCE = "os.write(2, b'loading\\n'); time.sleep(3)"
 
 
-def wait_for_load(replay):
-    while select.select([replay.stderr], [], [], 30)[0] and (line := replay.stderr.readline()):
+def wait_for_load(process):
+    while select.select([process.stderr], [], [], 30)[0] and (line := process.stderr.readline()):
         if line.endswith(b"loading\n"):
             return
     raise AssertionError("the model wasn't loaded again")
@@ -25,14 +27,14 @@ def wait_for_load(replay):
 
 def with_faults(*faults):
     write_day(TIED)
-    with start_replay(program=build_with(at_load=ANNOUNCE)) as replay:
+    with start_replay(program=build_with(at_load=ANNOUNCE)) as process:
         for fault in faults:
-            wait_for_load(replay)
-            os.kill(model_process(replay), fault)
-        actual = finish(replay, 30)
+            wait_for_load(process)
+            os.kill(model_pid(process), fault)
+        actual = finish(process, 30)
 
     if len(faults) < 3:
-        assert actual == expected_replay(TIED, {}, crashes=1), (faults, actual)
+        assert actual == expected_replay(TIED, crashes=1), (faults, actual)
     else:
         assert (actual.exit_code, actual.rows) == (2, []), (faults, actual)
         assert actual.warnings == ["uncross: model: the model crashed or froze while loading, in each of 3 tries"]
@@ -41,35 +43,35 @@ def with_faults(*faults):
 def frozen_while_restarting():
     """The second Python freezes before it can be called, which costs no more than its own try."""
     write_day(TIED)
-    with start_replay(program=build_with(at_start=ANNOUNCE, at_load=ANNOUNCE)) as replay:
-        wait_for_load(replay)  # This is the first Python's start, which comes before the tries.
+    with start_replay(program=build_with(at_start=ANNOUNCE, at_load=ANNOUNCE)) as process:
+        wait_for_load(process)  # This is the first Python's start, which comes before the tries.
         for _ in range(2):
-            wait_for_load(replay)
-            os.kill(model_process(replay), signal.SIGSTOP)
-        assert finish(replay, 30) == expected_replay(TIED, {}, crashes=1)
+            wait_for_load(process)
+            os.kill(model_pid(process), signal.SIGSTOP)
+        assert finish(process, 30) == expected_replay(TIED, crashes=1)
 
 
 def suspended():
     write_day(TIED)
-    with start_replay(program=build_with(at_load=ANNOUNCE)) as replay:
-        wait_for_load(replay)
-        os.killpg(replay.pid, signal.SIGSTOP)
+    with start_replay(program=build_with(at_load=ANNOUNCE)) as process:
+        wait_for_load(process)
+        os.killpg(process.pid, signal.SIGSTOP)
         time.sleep(11)
-        os.killpg(replay.pid, signal.SIGCONT)
-        assert finish(replay, 30) == expected_replay(TIED, {}, crashes=0)
+        os.killpg(process.pid, signal.SIGCONT)
+        assert finish(process, 30) == expected_replay(TIED, crashes=0)
 
 
 def malformed():
     """It's refused after one load."""
     write_day(TIED)
     Path("model").write_text("[]")
-    with start_replay(program=build_with(at_load=ANNOUNCE)) as replay:
-        wait_for_load(replay)
-        assert replay.communicate(timeout=30) == (
+    with start_replay(program=build_with(at_load=ANNOUNCE)) as process:
+        wait_for_load(process)
+        assert process.communicate(timeout=30) == (
             b"",
             b"uncross: model: ValueError: the model must be a JSON object with a member for each symbol\n",
         )
-        assert replay.returncode == 2
+        assert process.returncode == 2
 
 
 side_by_side(

@@ -2,13 +2,13 @@
 """Compares the built program, $PROGRAM, with the model's formula worked out in exact fractions."""
 import itertools
 import json
-import os
 import random
-import subprocess
 from decimal import Decimal
 from fractions import Fraction
 from pathlib import Path
 from typing import NamedTuple
+
+from harness import ORDERS_HEADER, SYMBOLS_HEADER, run_replay
 
 TOP_CENTS = 10**12
 
@@ -49,17 +49,16 @@ def expect_day(ties):
     fits = {symbol: {name: float(getattr(tie, name)) for name in names} for symbol, tie in day.items()}
     Path("model").write_text(json.dumps(fits))
     Path("symbols").write_text(
-        "symbol,tick,collar_low,collar_high,previous_close\n"
+        SYMBOLS_HEADER
         + "".join(f"{symbol},0.01,0,{TOP_CENTS // 100},{tie.previous_close}\n" for symbol, tie in day.items())
     )
     Path("orders").write_text(
-        "symbol,side,price,quantity\n"
+        ORDERS_HEADER
         + "".join(f"{symbol},buy,market,{tie.buys}\n{symbol},sell,market,{tie.sells}\n" for symbol, tie in day.items())
     )
 
-    command = [os.environ["PROGRAM"], "--symbols", "symbols", "--model", "model", "orders"]
-    done = subprocess.run(command, capture_output=True, text=True, timeout=120)
-    for row, (symbol, tie) in zip(done.stdout.splitlines()[1:], day.items(), strict=True):
+    actual = run_replay(seconds=120)
+    for row, (symbol, tie) in zip(actual.rows, day.items(), strict=True):
         assert row == f"{symbol},{tie.cells()}", f"for {tie}, expected {tie.cells()}, but got {row}"
 
     warnings = [
@@ -67,9 +66,9 @@ def expect_day(ties):
         for symbol, tie in day.items()
         if not tie.has_price()
     ]
-    lines = done.stderr.splitlines()
+    lines = actual.stderr.splitlines()
     assert lines == warnings, f"expected {len(warnings)} warnings, but got {len(lines)} lines: {lines[:20]}"
-    assert done.returncode == (1 if warnings else 0), done.returncode
+    assert actual.exit_code == (1 if warnings else 0), actual.exit_code
 
 
 # Formulas that are positive, negative, zero, or too large or too small for a float.

@@ -5,8 +5,9 @@ import signal
 import time
 from pathlib import Path
 
-from faulty_model import FALLBACK, build_with, expect_replay, expected_replay, finish
-from faulty_model import model_process, side_by_side, start_replay, write_day
+from faulty_model import build_with, expect_replay
+from harness import FALLBACK, model_pid, run_held_on_pipe, run_replay, side_by_side
+from tied_day import expected_replay, write_day
 
 TIED = ["A", "B", "C", "D"]
 STOP = "signal.raise_signal(signal.SIGSTOP)"
@@ -27,22 +28,17 @@ def after_the_last_call():
     expect_replay(TIED, f"if symbol == 'D': import atexit; atexit.register(lambda: {STOP})")
 
 
-def stop(pid):
+def stop_model(process):
     """Waits for every thread, since on a busy machine one can go on answering after the signal."""
+    pid = model_pid(process)
     os.kill(pid, signal.SIGSTOP)
     while not all("\nState:\tT" in status.read_text() for status in Path(f"/proc/{pid}/task").glob("*/status")):
         time.sleep(0.01)
 
 
 def between_calls(tied, crashes):
-    """The orders come through a pipe, so the replay waits between its load and its first tie."""
     write_day(tied)
-    os.mkfifo("pipe")
-    with start_replay("pipe") as replay:
-        with open("pipe", "w") as pipe:
-            stop(model_process(replay))
-            pipe.write(Path("orders").read_text())
-        assert finish(replay, 60) == expected_replay(tied, {}, crashes)
+    assert run_held_on_pipe(stop_model) == expected_replay(tied, crashes=crashes)
 
 
 def at_every_try(options):
@@ -57,8 +53,7 @@ def beside_other_processes():
     program = build_with(f"if call_number == 3: {STOP}")
     Path("filtered").write_text(f'#!/bin/bash\nexec {program} "$@" > >(cat | cat)\n')
     Path("filtered").chmod(0o755)
-    with start_replay(program="./filtered") as replay:
-        assert finish(replay, 60) == expected_replay(TIED, {}, crashes=1)
+    assert run_replay(program="./filtered") == expected_replay(TIED, crashes=1)
 
 
 side_by_side(

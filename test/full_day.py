@@ -9,15 +9,15 @@ import itertools
 import json
 import math
 import multiprocessing
-import os
 import random
-import subprocess
 from collections import Counter
 from concurrent.futures import ProcessPoolExecutor
 from dataclasses import dataclass
 from fractions import Fraction
 from functools import partial
 from pathlib import Path
+
+from harness import FALLBACK, run_replay
 
 SYMBOLS = 5000
 HIGHEST_PRICE = 10**12
@@ -30,11 +30,11 @@ def dollars(cents):
 
 
 def replay(day, *options, warnings):
-    command = [os.environ["PROGRAM"], "--symbols", "symbols", *day.options, *options, "first", "second"]
-    run = subprocess.run(command, capture_output=True, text=True, timeout=120)
-    assert run.returncode == 0, f"{command} exited with {run.returncode}: {run.stderr}"
+    options = [*day.options, *options]
+    run = run_replay(seconds=120, model=day.model, options=options, orders=["first", "second"])
+    assert run.exit_code == 0, f"with {options}, it exited with {run.exit_code}: {run.stderr}"
     for warning, expected_warning in itertools.zip_longest(run.stderr.splitlines(), warnings):
-        assert warning == expected_warning, f"with {command}, expected {expected_warning}, but got {warning}"
+        assert warning == expected_warning, f"with {options}, expected {expected_warning}, but got {warning}"
     return run.stdout.splitlines()
 
 
@@ -92,6 +92,7 @@ class Auction:
 
 @dataclass
 class Day:
+    model: str
     options: list[str]
     unpriced: dict[str, str]  # Why the model has no price for each of these symbols.
 
@@ -242,5 +243,5 @@ def expect_day(day, outcome_count):
     assert new_outcomes == {*outcomes, ("opened", "pressure")}, f"the changes should give every kind of outcome, but give {new_outcomes}"
 
 
-expect_day(Day(["--model", "model"], {}), outcome_count=6)
-expect_day(Day(["--model", "patchy", "--fallback", "close"], unpriced), outcome_count=7)
+expect_day(Day("model", [], {}), outcome_count=6)
+expect_day(Day("patchy", FALLBACK, unpriced), outcome_count=7)

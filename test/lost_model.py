@@ -2,33 +2,31 @@
 """Breaks a copy of the built program, $PROGRAM, during a long day, and then kills the model's process."""
 import os
 import shutil
-import signal
 from pathlib import Path
 
-from faulty_model import FALLBACK, SOLE, build_with, model_process, side_by_side, start_replay, write_day
+from faulty_model import build_with
+from harness import FALLBACK, kill_model, run_held_on_pipe, side_by_side
+from tied_day import SOLE, write_day
 
 TIED = [f"S{n}" for n in range(5000)]
 
 
 def expect_quick_loss(options, damage, *arguments):
-    """The orders come through a pipe, so the replay waits between its load and its first tie."""
-    write_day(TIED)
-    os.mkfifo("pipe")
-    with start_replay("pipe", program=build_with(), options=options) as replay:
-        with open("pipe", "w") as pipe:
-            damage(*arguments)
-            os.kill(model_process(replay), signal.SIGKILL)
-            pipe.write(Path("orders").read_text())
-        output, errors = (stream.decode().splitlines() for stream in replay.communicate(timeout=20))
+    def meanwhile(process):
+        damage(*arguments)
+        kill_model(process)
 
-    assert replay.returncode == 1, replay.returncode
-    assert output[1:] == [f"{symbol},undecided,,,,no_reference" for symbol in TIED] + [SOLE]
+    write_day(TIED)
+    actual = run_held_on_pipe(meanwhile, seconds=20, program=build_with(), options=options)
+    errors = actual.stderr.splitlines()
+
+    assert actual.exit_code == 1, actual.exit_code
+    assert actual.rows == [f"{symbol},undecided,,,,no_reference" for symbol in TIED] + [SOLE]
     assert [line.split()[1] for line in errors if " is undecided: " in line] == TIED
 
     # After the kill, the first symbol has three tries, and then the model has three. The runtime
     # prints about 24 lines for each.
-    crashes = sum("starts a new one" in line for line in errors)
-    assert crashes <= 1 + 6, crashes
+    assert actual.crashes <= 1 + 6, actual.crashes
     assert len(errors) < len(TIED) + 200, len(errors)
 
 

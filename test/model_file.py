@@ -6,30 +6,27 @@ Whatever has become of the file, the model that the day began with decides every
 import itertools
 import os
 import shutil
-import signal
 from pathlib import Path
 
-from faulty_model import FALLBACK, expected_replay, finish, in_own_folder, model_process, start_replay, write_day
+from harness import FALLBACK, in_own_folder, kill_model, run_held_on_pipe
+from tied_day import expected_replay, write_day
 
 TIED = ["A", "B", "C"]
 
 
 def expect_good_day(change, is_link, options):
-    """The orders come through a pipe, so the replay waits between its load and its first tie."""
+    def meanwhile(process):
+        change()
+        kill_model(process)
+
     os.mkdir("day")
     os.chdir("day")
     write_day(TIED)
     if is_link:
         os.rename("model", "linked")
         os.symlink("linked", "model")
-    os.mkfifo("pipe")
-    with start_replay("pipe", options=options) as replay:
-        with open("pipe", "w") as pipe:
-            change()
-            os.kill(model_process(replay), signal.SIGKILL)
-            pipe.write(Path("orders").read_text())
-        actual = finish(replay, 60)
-    assert actual == expected_replay(TIED, {}, crashes=1), (change.__name__, is_link, options, actual)
+    actual = run_held_on_pipe(meanwhile, options=options)
+    assert actual == expected_replay(TIED, crashes=1), (change.__name__, is_link, options, actual)
 
 
 def rename_folder():

@@ -1,9 +1,9 @@
 #!/usr/bin/env python3
 """Gives the built program, $PROGRAM, a model under odd names. It's loaded, or its name is blamed."""
 import os
-import subprocess
 
-from faulty_model import expected_replay, write_day
+from harness import run_replay
+from tied_day import expected_replay, write_day
 
 TIED = ["A", "B"]
 
@@ -23,17 +23,15 @@ REFUSED = [b"m" + bytes([byte]) for byte in [0x80, 0xBF, 0xC2, 0xFF]] + [
 def replay_with(name):
     write_day(TIED)
     os.renames(b"model", name)
-    command = [os.environ["PROGRAM"], "--symbols", "symbols", "--model", name, "orders"]
-    return subprocess.run(command, capture_output=True, text=True, timeout=120)
+    return run_replay(seconds=120, model=name)
 
 
 for name in LOADED:
-    done = replay_with(name)
-    assert (done.returncode, done.stderr) == (0, ""), done
-    assert done.stdout.splitlines()[1:] == expected_replay(TIED, {}, crashes=0).rows, done
+    actual = replay_with(name)
+    assert (actual, actual.stderr) == (expected_replay(TIED), ""), (name, actual, actual.stderr)
 
 for name in REFUSED:
-    done = replay_with(name)
-    assert (done.returncode, done.stdout) == (2, ""), done
-    [warning] = done.stderr.splitlines()
-    assert warning.endswith(": the model file's name must be plain UTF-8, on one line"), done
+    actual = replay_with(name)
+    assert (actual.exit_code, actual.stdout) == (2, ""), (name, actual)
+    [warning] = actual.stderr.splitlines()
+    assert warning.endswith(": the model file's name must be plain UTF-8, on one line"), (name, warning)

@@ -6,21 +6,15 @@ import resource
 from dataclasses import dataclass
 from pathlib import Path
 
-from faulty_model import Replay, finish, in_own_folder, start_replay
-
-HEADER = "symbol,side,price,quantity\n"
+from harness import ORDERS_HEADER, PIPE, SYMBOLS_HEADER, Replay, in_own_folder, run_held_on_pipe
 
 
 def replay_while(change, first=["o.csv"]):
     """The order files are `first`, which have been read when the change comes, the pipe, and o.1.csv."""
-    Path("symbols").write_text("symbol,tick,collar_low,collar_high,previous_close\nA,0.01,9,11,10\n")
+    Path("symbols").write_text(SYMBOLS_HEADER + "A,0.01,9,11,10\n")
     Path("model").write_text('{"A": {"intercept": 0.03, "close": 1, "pressure": 0}}')
-    os.mkfifo("pipe")
-    with start_replay("o.1.csv", options=[*first, "pipe"]) as replay:
-        with open("pipe", "w") as pipe:
-            change()
-            pipe.write(HEADER)
-        return finish(replay, 60)
+    Path("no_orders").write_text(ORDERS_HEADER)
+    return run_held_on_pipe(lambda _: change(), orders=[*first, PIPE, "o.1.csv"], piped="no_orders")
 
 
 def opened(cells):
@@ -37,12 +31,12 @@ REPLACED = refused("the order file was moved or replaced during the replay")
 def rotate():
     os.rename("o.1.csv", "o.2.csv")
     os.rename("o.csv", "o.1.csv")
-    Path("o.csv").write_text(HEADER)
+    Path("o.csv").write_text(ORDERS_HEADER)
 
 
 def expect_day(change, expected):
-    Path("o.csv").write_text(HEADER + "A,buy,10.10,100\nA,sell,9.90,50\n")
-    Path("o.1.csv").write_text(HEADER + "A,sell,10.08,50\n")
+    Path("o.csv").write_text(ORDERS_HEADER + "A,buy,10.10,100\nA,sell,9.90,50\n")
+    Path("o.1.csv").write_text(ORDERS_HEADER + "A,sell,10.08,50\n")
     actual = replay_while(change)
     assert actual == expected, actual
 
@@ -56,18 +50,18 @@ def with_last_replaced(make_first, make_second):
         os.remove("o.1.csv")
         make_second("o.1.csv")
 
-    Path("o.csv").write_text(HEADER)
+    Path("o.csv").write_text(ORDERS_HEADER)
     make_first("o.1.csv")
     actual = replay_while(change)
     assert actual == REPLACED, (make_first, make_second, actual)
 
 
 def make_file(name):
-    Path(name).write_text(HEADER)
+    Path(name).write_text(ORDERS_HEADER)
 
 
 def make_link(name):
-    Path(f"{name}.target").write_text(HEADER)
+    Path(f"{name}.target").write_text(ORDERS_HEADER)
     os.symlink(f"{name}.target", name)
 
 
@@ -85,7 +79,7 @@ class File:
     sells: list[int]  # Each row has a bit of its own, so the volume shows which were counted.
 
     def text(self):
-        return HEADER + "".join(f"A,sell,10,{quantity}\n" for quantity in self.sells)
+        return ORDERS_HEADER + "".join(f"A,sell,10,{quantity}\n" for quantity in self.sells)
 
 
 def apply(step, source, target, quantity, files):
@@ -113,7 +107,7 @@ def apply(step, source, target, quantity, files):
         os.utime(target, (0, 0))
     elif step == "truncate":
         file.sells = []
-        os.truncate(source, len(HEADER))
+        os.truncate(source, len(ORDERS_HEADER))
     elif step == "append":
         file.sells.append(quantity)
         with open(source, "a") as log:
@@ -127,7 +121,7 @@ def each_counts_once(last_sells, steps):
     for name, file in files.items():
         Path(name).write_text(file.text())
         os.utime(name, (0, 0))
-    Path("buys").write_text(HEADER + "A,buy,10,1000\n")
+    Path("buys").write_text(ORDERS_HEADER + "A,buy,10,1000\n")
 
     def change():
         for n, step in enumerate(steps):
@@ -161,8 +155,8 @@ for steps in [[step] for step in STEPS] + [rng.choices(STEPS, k=rng.randint(2, 4
 def more_files_than_can_be_open():
     names = [f"{n}.csv" for n in range(5000)]
     for name in names:
-        Path(name).write_text(HEADER + "A,sell,10,1\n")
-    Path("o.1.csv").write_text(HEADER + "A,buy,10,5000\n")
+        Path(name).write_text(ORDERS_HEADER + "A,sell,10,1\n")
+    Path("o.1.csv").write_text(ORDERS_HEADER + "A,buy,10,5000\n")
     resource.setrlimit(resource.RLIMIT_NOFILE, (256, 256))
     actual = replay_while(lambda: None, first=names)
     assert actual == opened("10.00,5000,0,volume"), actual
