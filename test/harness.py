@@ -1,6 +1,7 @@
 """Runs the built program, $PROGRAM, on files in the current folder. Every Python script uses this."""
 import contextlib
 import os
+import select
 import signal
 import subprocess
 import tempfile
@@ -70,6 +71,17 @@ def run_held_on_pipe(meanwhile, orders=(PIPE,), piped="orders", seconds=60, **ar
             meanwhile(process)
             pipe.write(Path(piped).read_text())
         return finish(process, seconds)
+
+
+def run_held_on_warnings(meanwhile, **arguments):
+    """Calls `meanwhile(process)` after the first warning, for a day whose warnings overfill a pipe.
+
+    Nothing reads them until then, so the replay can't get past the symbols that they're about.
+    """
+    with start_replay(pipe_size=4096, **arguments) as process:
+        assert select.select([process.stderr], [], [], 60)[0], "there was no warning"
+        meanwhile(process)
+        return finish(process, 120)
 
 
 def children(pid):

@@ -8,25 +8,40 @@ import os
 import shutil
 from pathlib import Path
 
-from harness import FALLBACK, in_own_folder, kill_model, run_held_on_pipe
-from tied_day import expected_replay, write_day
+from harness import FALLBACK, in_own_folder, kill_model, run_held_on_pipe, run_held_on_warnings
+from tied_day import LONG_DAY, UNFITTED, expected_replay, write_day
 
 TIED = ["A", "B", "C"]
 
 
-def expect_good_day(change, is_link, options):
+def then_kill_model(change):
     def meanwhile(process):
         change()
         kill_model(process)
 
+    return meanwhile
+
+
+def enter_folder():
     os.mkdir("day")
     os.chdir("day")
+
+
+def before_the_first_tie(change, is_link, options):
+    enter_folder()
     write_day(TIED)
     if is_link:
         os.rename("model", "linked")
         os.symlink("linked", "model")
-    actual = run_held_on_pipe(meanwhile, options=options)
+    actual = run_held_on_pipe(then_kill_model(change), options=options)
     assert actual == expected_replay(TIED, crashes=1), (change.__name__, is_link, options, actual)
+
+
+def halfway_through(change):
+    enter_folder()
+    write_day(LONG_DAY, UNFITTED)
+    actual = run_held_on_warnings(then_kill_model(change))
+    assert actual == expected_replay(LONG_DAY, undecided=UNFITTED, crashes=1), (change.__name__, actual)
 
 
 def rename_folder():
@@ -65,7 +80,7 @@ def add_a_newline():
 
 
 def refit():
-    Path("model").write_text(Path("model").read_text().replace("0.01", "0.07"))
+    Path("model").write_text(Path("model").read_text().replace('"close": 1', '"close": 2'))
 
 
 def drop_the_fits():
@@ -75,5 +90,7 @@ def drop_the_fits():
 MOVES = [rename_folder, replace_folder, link_to_a_copy, replace_with_a_copy, replace_with_a_pipe, remove]
 EDITS = [add_a_newline, refit, drop_the_fits]
 
-for change, is_link, options in itertools.product(MOVES + EDITS, [False, True], [[], FALLBACK]):
-    in_own_folder((expect_good_day, change, is_link, options))
+for change in MOVES + EDITS:
+    in_own_folder((halfway_through, change))
+    for is_link, options in itertools.product([False, True], [[], FALLBACK]):
+        in_own_folder((before_the_first_tie, change, is_link, options))
