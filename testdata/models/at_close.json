@@ -1,1 +1,0 @@
-{"AAA": {"intercept": 0, "close": 1, "pressure": 0}}
