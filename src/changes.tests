@@ -1,6 +1,6 @@
 import ./auction { Opening }
 import ./listing { Price, Terms }
-import ./plain { PlainOrder, book_of, buy, sell }
+import ./plain { PlainOrder, book_of, buy, closed_at, sell }
 
 test "each change is read, and they combine in any order" {
   expect Changes.read("collar=0") == Changes { collar: 0 }
@@ -43,11 +43,6 @@ test "a repeated change is quoted, whatever its value" {
 test "a percentage that's out of range, or too fine, is quoted" {
   change = "collar={each("", "100.01", "-0.01", "1.001", "2%", "nan", "99999999999999999999")}"
   expect_refusal(change, change, :bad_percent)
-}
-
-// The tick is 1, and today's collar is from 3 to 6.
-fn closed_at(previous_close: Price) -> Listing {
-  Listing.of(Terms { ..plain.terms(1, 3, 6), previous_close }) else panic("the collar holds a tick")
 }
 
 fn price_of(outcome: Outcome) -> Price? {

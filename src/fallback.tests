@@ -1,12 +1,7 @@
 import ./auction { Rule, Rules, Search, TieStep }
 import ./changes { ReferenceSource }
-import ./listing { Amount, Percent, Price, Terms }
-import ./plain { PlainOrder, book_of, buy, sell }
-
-// The tick is 1, and today's collar is from 3 to 6.
-fn closed_at(previous_close: Price) -> Listing {
-  Listing.of(Terms { ..plain.terms(1, 3, 6), previous_close }) else panic("the collar holds a tick")
-}
+import ./listing { Amount, Percent, Price }
+import ./plain { PlainOrder, book_of, buy, closed_at, sell }
 
 // Each tie here trades one share, and leaves none over.
 fn opened(price: Price, rule: Rule) -> Outcome {

@@ -53,3 +53,8 @@ pub fn terms(tick: Price, collar_low: PriceOrZero, collar_high: Price) -> Terms 
 pub fn listed(tick: Price, collar_low: PriceOrZero, collar_high: Price) -> Listing {
   Listing.of(terms(tick, collar_low, collar_high)) else panic("the collar holds no tick")
 }
+
+// The tick is 1, and today's collar is from 3 to 6.
+pub fn closed_at(previous_close: Price) -> Listing {
+  Listing.of(Terms { ..terms(1, 3, 6), previous_close }) else panic("the collar holds a tick")
+}

@@ -17,7 +17,7 @@ SparedProcess is ModelProcess {
 
 with ModelProcess = SparedProcess {}, Fs, Disk, FileInfo = FakeDisk.new()
 
-fn good_model() -> References {
+pub fn good_model() -> References {
   Fs.files["testdata/models/good.json"] = good
   References.start(ModelFile.read("testdata/models/good.json"))
 }

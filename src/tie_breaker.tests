@@ -1,18 +1,14 @@
 import system { FakeDisk }
 import ./auction { Opening, Rules }
 import ./fair_value { FairValue }
-import ./model_file { ModelFile }
 import ./plain { PlainOrder, buy, sell }
-
-const good: [u8] = embed "../testdata/models/good.json"
+import ./references { good_model }
 
 with Fs, Disk, FileInfo = FakeDisk.new()
 
 // The tick is 1, the collar is from 3 to 6, and the previous close is 1.
 fn compared(orders: [PlainOrder], changes: Changes, fallback: Fallback = :off) -> Comparison {
-  Fs.files["testdata/models/good.json"] = good
-  references = References.start(ModelFile.read("testdata/models/good.json"))
-  var tie_breaker = TieBreaker { references, fallback }
+  var tie_breaker = TieBreaker { references: good_model(), fallback }
   auction = Auction { listing: plain.listed(1, 3, 6), book: plain.book_of(orders) }
   tie_breaker.decide(auction, changes)
 }
