@@ -48,11 +48,37 @@ test "bad input stops the replay before any result" with scenarios {
   expect sample_day.run(orders: "").exit_code == 2
 }
 
+test "a limit that's off the tick is refused, even in a later file" with scenarios {
+  files = day_of("A,0.05,9,11,10", [], a_orders).with_order_file("later", "A,sell,10.02,100")
+  expect files.run(orders: "orders later") == refusal("later: line 2: the price isn't a whole tick")
+}
+
+test "a missing order file is found before a bad order in an earlier one" with scenarios {
+  expect day_of("A,0.05,9,11,10", [], "UNLISTED,buy,10,100").run(orders: "orders absent")
+    == refusal("absent: no such file or folder")
+}
+
+test "a bad model is found before a bad symbol" with scenarios {
+  expect day_of("A,0.05,10.01,10.04,10", [fit("A"), fit("A")], a_orders).run()
+    == refusal("model: ValueError: A appears twice")
+}
+
 test "a model with an unknown coefficient is refused" with scenarios {
   model = `{"A": {"intercept": 0, "close": 1.1, "pressure": 0, "volatility": 0.5}}`
   expect Files { ..day_of(a_symbol, [], a_orders), model }.run() == refusal(
     "model: ValueError: A must have exactly these coefficients: intercept, close, pressure"
   )
+}
+
+test "files may come as a spreadsheet writes them" with scenarios {
+  files = Files {
+    ..day_of("", [a_fit], ""),
+    symbols: "\u{feff}previous_close,name,symbol,collar_high,collar_low,tick\r\n 10 ,\"Acme, Inc.\",A,11,9,0.01\r\n",
+    orders: "id,quantity,price,side,symbol\r\n1,1e+05,1.01e+01,buy,A\r\n\r\n2,250.0,9.9,sell,A",
+  }
+
+  expect files.run()
+    == CommandResult { stdout: plain_results("A,opened,10.03,250,99750,reference") }
 }
 
 test "the orders of several files meet in one book" with scenarios {

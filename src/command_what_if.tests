@@ -172,6 +172,18 @@ test "all four changes combine" with scenarios {
     == CommandResult { stdout: what_if_results(expected) }
 }
 
+test "a tie on both sides with no reference gets one warning" with scenarios {
+  symbol_rows = "NEW,0.01,9,11,10\nA,0.01,9,11,10"
+  fits = [fit("A", intercept: 0.08)]
+  order_rows = "NEW,buy,10.10,100\nNEW,sell,9.90,100\nA,buy,10.10,100\nA,sell,9.90,100"
+  expected = """
+    NEW,undecided,,,,no_reference,undecided,,,,no_reference,,
+    A,opened,10.08,100,0,reference,opened,10.05,100,0,collar,-0.03,-29.76
+    """
+  expect day_of(symbol_rows, fits, order_rows).run("--what-if collar=0.5")
+    == CommandResult { exit_code: 1, stderr: undecided("NEW"), stdout: what_if_results(expected) }
+}
+
 test "a bad change is quoted before any file is read" with scenarios {
   expect sample_day.run("--what-if tie=pressure,collar=100.01", orders: "nowhere") == refusal(
     "--what-if: the change \"collar=100.01\" must have a percentage from 0 to 100, with up to 2 decimal places"
@@ -243,6 +255,11 @@ test "a summary's volume can be more than an Int holds" with scenarios {
     """
   expect day_of(symbol_rows, [], order_rows).run("--what-if collar=100 --summary")
     == CommandResult { stdout: summary_results("2,0,0,0,2,0,0,0,18446744073709551614,,") }
+}
+
+test "a day with no symbols has a summary" with scenarios {
+  expect day_of("", [], "").run("--what-if tie=pressure --summary")
+    == CommandResult { stdout: summary_results("0,0,0,0,0,0,0,0,0,,") }
 }
 
 test "a summary needs changes" with scenarios {

@@ -107,6 +107,49 @@ test "each rule decides a price" with scenarios {
   expect sample_day.run() == CommandResult { stdout: sample_results }
 }
 
+test "each tick has its own places, and a collar's bounds needn't be whole ticks" with scenarios {
+  symbol_rows = """
+    HALF,0.50,9.20,10.90,10
+    FINE,0.0001,0.90005,1.1,1
+    TENS,10,0,200,100
+    BUYS,0.01,9,11,10
+    NONE,0.01,9,11,10
+    """
+  order_rows = """
+    HALF,buy,12,300
+    HALF,sell,10,100
+    HALF,sell,12,200
+    FINE,sell,0.85,300
+    FINE,buy,0.95,100
+    FINE,buy,0.85,200
+    TENS,buy,110,5
+    TENS,buy,100,3
+    TENS,sell,100,5
+    BUYS,buy,market,100
+    """
+  expected = """
+    HALF,opened,10.5,100,200,collar
+    FINE,opened,0.9001,100,-200,collar
+    TENS,opened,110,5,0,imbalance
+    BUYS,unopened,,0,,no_cross
+    NONE,unopened,,0,,no_cross
+    """
+  expect day_of(symbol_rows, [], order_rows).run()
+    == CommandResult { stdout: plain_results(expected) }
+}
+
+// The references are 10 + 0.2 * 200 / 400 and 10.01 - 0.2 * 300 / 500.
+test "orders that can't trade still press on the reference, from any file" with scenarios {
+  symbol_rows = "LEAN,0.01,9,11,10\nSAG,0.01,9,11,10"
+  fits = [fit("LEAN", pressure: 0.2), fit("SAG", intercept: 0.01, pressure: 0.2)]
+  order_rows = "LEAN,buy,market,100\nLEAN,sell,9.50,100\nSAG,buy,10.50,100\nSAG,sell,market,100"
+  files =
+    day_of(symbol_rows, fits, order_rows).with_order_file("far", "LEAN,buy,5,200\nSAG,sell,20,300")
+  expect files.run(orders: "orders far") == CommandResult {
+    stdout: plain_results("LEAN,opened,10.10,100,0,reference\nSAG,opened,9.89,100,0,reference"),
+  }
+}
+
 // 1.1 times 1.15 is 1.265, but the float nearest 1.1 is a little higher.
 test "a reference that's exactly halfway goes to the lower tick" with scenarios {
   order_rows = "PENN,buy,1.30,100\nPENN,sell,1.20,100"
