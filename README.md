@@ -146,7 +146,7 @@ If Python crashes, or doesn't answer in 10 seconds, it's replaced, and the repla
 - An order that's added counts for its own symbol alone, at just the prices that its limit allows. Each symbol is decided once.
 - The model is asked only about a tie, and is told that symbol's own close and quantities. Its reference comes from a price that it gave for that symbol, and a good price that comes in time is used, unless something crashes in that try.
 - The model is only blamed for a try that went wrong, and Python is only killed for one that's counted as late.
-- The first load and each symbol get at most three tries, and get all three unless the model answers.
+- The first load, and each symbol that the model is asked about, get at most three tries, and get all three unless the model answers.
 - The model is given up on only after three symbols in a row have timed out, or after a symbol has crashed it and three more tries to load it have failed. Every load is given the same bytes.
 
 **The options:**

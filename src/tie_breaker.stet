@@ -54,6 +54,10 @@ pub fn TieBreaker.decide(edit self, auction: Auction, changes: Changes) -> Compa
   if not unaided.is_undecided() { return unaided }
 
   basis = @ask_or_warn(auction)
+  if basis is :model(reference) {
+    proof changes.model_only_breaks_ties(auction.listing, auction.book, reference)
+  }
+
   if basis is :nothing { unaided } else { both_ways(auction, changes, basis) }
 }
 
