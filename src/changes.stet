@@ -1,5 +1,5 @@
 // The changes of rule that --what-if asks for, and a symbol's outcome under them.
-import ./auction { Outcome, Rules, reference_only_breaks_ties, uncross, unopened }
+import ./auction { Outcome, Rules, uncross, unopened }
 import ./bad_input { BadInput }
 import ./book { Book, Ticks }
 import ./listing { Hundredths, Listing, Percent, Reference, read_decimal }
@@ -96,6 +96,7 @@ pub fn Changes.outcome(self, listing: Listing, book: Book, from_model: Reference
   uncross(recollared, book, reference, @rules)
 }
 
+// Whatever the model says, it changes no outcome that was decided without it.
 pub proof fn Changes.model_only_breaks_ties(
   self,
   listing: Listing,
@@ -104,11 +105,6 @@ pub proof fn Changes.model_only_breaks_ties(
 ) {
   claim @outcome(listing, book, none) is :tied
     or @outcome(listing, book, reference) == @outcome(listing, book, none)
-
-  reference_only_breaks_ties(listing, book, reference, reference, @rules)
-  if @collar is some(percent) and listing.with_collar(percent) is some(recollared) {
-    reference_only_breaks_ties(recollared, book, reference, reference, @rules)
-  }
 }
 
 // The tick lies inside the changed side's collar.
