@@ -54,7 +54,7 @@ fn write_today_row(edit rows: csv.Writer, listing: Listing, outcome: Outcome) {
   }
 
   rows.write_cell(listing.terms.symbol)
-  for cell in outcome_cells(listing, outcome) { rows.write_cell(cell) }
+  write_outcome(edit rows, listing, outcome)
   rows.end_row()
 }
 
@@ -65,25 +65,29 @@ fn write_both_ways_row(edit rows: csv.Writer, listing: Listing, comparison: Comp
   }
 
   rows.write_cell(listing.terms.symbol)
-  for cell in outcome_cells(listing, comparison.today) { rows.write_cell(cell) }
-  for cell in outcome_cells(listing, comparison.changed) { rows.write_cell(cell) }
+  write_outcome(edit rows, listing, comparison.today)
+  write_outcome(edit rows, listing, comparison.changed)
   for cell in move_cells(listing, comparison) { rows.write_cell(cell) }
   rows.end_row()
 }
 
-fn outcome_cells(listing: Listing, outcome: Outcome) -> [Text; 5] {
+fn write_outcome(edit rows: csv.Writer, listing: Listing, outcome: Outcome) {
   match outcome {
-    :opened(opening) => [
+    :opened(opening) => write_cells(edit rows, [
       "opened",
       listing.price_text(opening.price),
       "{opening.volume}",
       "{opening.imbalance}",
       opening.rule.name,
-    ]
-    :no_cross => ["unopened", "", "0", "", "no_cross"]
-    :outside_collar => ["unopened", "", "0", "", "collar"]
-    :tied => ["undecided", "", "", "", "no_reference"]
+    ])
+    :no_cross => write_cells(edit rows, ["unopened", "", "0", "", "no_cross"])
+    :outside_collar => write_cells(edit rows, ["unopened", "", "0", "", "collar"])
+    :tied => write_cells(edit rows, ["undecided", "", "", "", "no_reference"])
   }
+}
+
+fn write_cells(edit rows: csv.Writer, cells: [Str; 5]) {
+  for cell in cells { rows.write_cell(cell) }
 }
 
 fn move_cells(listing: Listing, comparison: Comparison) -> [Text; 2] {
